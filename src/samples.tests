@@ -1,5 +1,7 @@
 // Values that the tests of several modules share.
-import ./policy { ValueClass }
+import ./events { Event, Kind }
+import ./people { Person }
+import ./policy { Units, ValueClass }
 
 pub fn usual_class() -> ValueClass {
   ValueClass {
@@ -12,4 +14,19 @@ pub fn usual_class() -> ValueClass {
     sales_limit: 100,
     pick_limit: 2,
   }
+}
+
+pub fn person(name: Str) -> Person { Person.named(name) else panic("the name is blank") }
+
+pub fn hour(n: Int) -> Moment { Moment.epoch() + n * 1h }
+
+pub fn receipt(units: Units) -> Kind { :movement(:receipt, units) }
+pub fn sale(units: Units) -> Kind { :movement(:sale, units) }
+pub fn count(name: Str, units: Units) -> Kind { :count(person(name), units) }
+
+// Makes a history that opens with 50 units at hour 0, and has one of these at each hour after that.
+pub fn hourly(kinds: [Kind]) -> List<Event> {
+  var history: List<Event> = [Event { at: hour(0), kind: :movement(:opening, 50) }]
+  for index, kind in kinds { history.push(Event { at: hour(index + 1), kind }) }
+  history
 }

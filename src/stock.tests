@@ -1,0 +1,65 @@
+import ./events { Kind }
+import ./samples { count, hour, hourly, receipt, sale, usual_class }
+
+// The book opens at 50, and the tolerance is 2.
+fn after(kinds: [Kind]) -> Stock { replay(usual_class(), hourly(kinds)) }
+
+fn Stock.adjusted(self) -> List<Int> { @adjustments.map(adjustment => adjustment.units) }
+fn Stock.waiting(self) -> List<Int> { @open.map(waiting => waiting.difference()) }
+
+test "each movement goes its own way" {
+  into = each(Movement.opening, :receipt, :customer_return, :transfer_in)
+  out = each(Movement.sale, :transfer_out, :supplier_return, :waste)
+  expect after([:movement(into, 7), :movement(out, 3)]).book == 54
+}
+
+test "a small difference is adjusted against the book at the moment of counting" {
+  stock = after([sale(10), count("Ann", 38), sale(5)])
+  expect stock.adjusted() == [-2] and stock.book == 33
+}
+
+test "a count that matches the book makes no adjustment" {
+  stock = after([count("Ann", 50)])
+  expect stock.adjustments.is_empty() and stock.open.is_empty()
+}
+
+test "one unit past the tolerance waits for a recount" {
+  stock = after([count("Ann", each(47, 53))])
+  expect stock.book == 50 and stock.open.size == 1
+}
+
+test "two counts agree once the movements between them are allowed for" {
+  stock = after([count("Ann", 40), sale(6), receipt(20), count("Bob", 54)])
+  expect stock.adjusted() == [-10] and stock.book == 54 and stock.open.is_empty()
+}
+
+test "the same number isn't agreement if stock moved in between" {
+  stock = after([count("Ann", 40), sale(6), count("Bob", 40)])
+  expect stock.book == 44 and stock.waiting() == [-10, -4]
+}
+
+test "nobody confirms or clears their own count" {
+  expect after([count("Ann", 40), count(" ANN", 40)]).waiting() == [-10]
+  expect after([count("Ann", 40), count("Ann", 50)]).waiting() == [0]
+}
+
+test "a person's new count withdraws their earlier one" {
+  expect after([count("Ann", 40), count("Ann", 41), count("Bob", 40)]).waiting() == [-9, -10]
+}
+
+test "an independent recount within the tolerance overrules a miscount" {
+  stock = after([count("Ann", 5), count("Bob", 49)])
+  expect stock.adjusted() == [-1] and stock.open.is_empty()
+}
+
+test "after two people disagree, a third has to match one of them" {
+  expect after([count("Ann", 40), count("Bob", 43), count("Cy", 40)]).adjusted() == [-10]
+  expect after([count("Ann", 40), count("Bob", 43), count("Cy", 50)]).waiting() == [-10, -7, 0]
+}
+
+test "a sale that's recorded late, or at the moment of counting, comes before the count" {
+  var history = hourly([receipt(0), count("Ann", 40)])
+  history.push(Event { at: hour(each(1, 2)), kind: sale(10) })
+  stock = replay(usual_class(), history)
+  expect stock.book == 40 and stock.adjustments.is_empty() and stock.open.is_empty()
+}
