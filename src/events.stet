@@ -4,7 +4,19 @@ import ./policy { Units }
 
 pub data Event { at: Moment, kind: Kind }
 
-pub type Kind = movement(Movement, Units) | count(Person, Units)
+pub type Kind = movement(Movement, Units) | count(Person, Units) | decision(Decision)
+
+pub type Verdict = approve | reject
+
+// A manager's answer on one count. It repeats the difference that they saw, so that it doesn't
+// apply if a late movement has changed that.
+pub data Decision {
+  manager: Person,
+  verdict: Verdict,
+  counted_by: Person,
+  counted_at: Moment,
+  difference: Int,
+}
 
 // An adjustment isn't a movement. The library makes those itself.
 pub table Movement | direction: Int {
@@ -23,6 +35,7 @@ pub fn Event.sort_key(self) -> (Moment, Int) {
   rank = match @kind {
     :movement(_, _) => 0
     :count(_, _) => 1
+    :decision(_) => 2
   }
 
   (@at, rank)

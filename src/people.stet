@@ -1,4 +1,4 @@
-// The people who count.
+// The people who count, and the managers who decide.
 import unicode
 
 // A name or a staff number. "Ann" and " ANN" are one person, who can't confirm her own count.
@@ -22,3 +22,16 @@ pub fn Person.named(text: Str) -> Person? {
 }
 
 pub fn Person.is_same(self, other: Person) -> Bool { @key == other.key }
+
+// A manager's time in charge of a store, which starts at `from` and ends just before `until`.
+pub data Appointment { manager: Person, from: Moment? = none, until: Moment? = none }
+
+pub fn is_manager(person: Person, at: Moment, appointments: [Appointment]) -> Bool {
+  appointments.any(term => term.manager.is_same(person) and term.covers(at))
+}
+
+fn Appointment.covers(self, at: Moment) -> Bool {
+  if @from is some(start) and at < start { return false }
+  if @until is some(end) and at >= end { return false }
+  true
+}

@@ -1,6 +1,6 @@
 // Values that the tests of several modules share.
-import ./events { Event, Kind }
-import ./people { Person }
+import ./events { Decision, Event, Kind, Verdict }
+import ./people { Appointment, Person }
 import ./policy { Units, ValueClass }
 
 pub fn usual_class() -> ValueClass {
@@ -23,6 +23,19 @@ pub fn hour(n: Int) -> Moment { Moment.epoch() + n * 1h }
 pub fn receipt(units: Units) -> Kind { :movement(:receipt, units) }
 pub fn sale(units: Units) -> Kind { :movement(:sale, units) }
 pub fn count(name: Str, units: Units) -> Kind { :count(person(name), units) }
+
+// Meg is the store's only manager.
+pub fn managers() -> List<Appointment> { [Appointment { manager: person("Meg") }] }
+
+pub fn decision(by: Str, verdict: Verdict, counter: Str, at_hour: Int, difference: Int) -> Kind {
+  :decision(Decision {
+    manager: person(by),
+    verdict,
+    counted_by: person(counter),
+    counted_at: hour(at_hour),
+    difference,
+  })
+}
 
 // Makes a history that opens with 50 units at hour 0, and has one of these at each hour after that.
 pub fn hourly(kinds: [Kind]) -> List<Event> {

@@ -1,7 +1,7 @@
 // Folds the events of one item in one store into its book figure, and decides which counts may
 // change that figure.
-import ./events { Event, Movement }
-import ./people { Person }
+import ./events { Decision, Event, Movement }
+import ./people { Appointment, Person }
 import ./policy { Units, ValueClass }
 
 // A count, with how things stood at the moment of counting.
@@ -20,10 +20,23 @@ fn Count.confirms(self, earlier: Count) -> Bool {
   not @counter.is_same(earlier.counter) and @units == earlier.units + (@moved - earlier.moved)
 }
 
+fn Count.is_named_by(self, decision: Decision) -> Bool {
+  @at == decision.counted_at and @counter.is_same(decision.counted_by)
+}
+
 // Why a count was accepted.
-pub type Basis = small | agreed(Count)
+pub type Basis = small | agreed(Count) | approved(Person)
 
 pub data Adjustment { at: Moment, units: Int, count: Count, basis: Basis }
+
+pub table Refusal    | message: Str {
+  not_a_manager      | "they weren't a manager of this store at that time"
+  own_count          | "a manager can't decide on their own count"
+  not_open           | "no such count was waiting"
+  difference_changed | "that isn't the count's difference"
+}
+
+pub data RefusedDecision { at: Moment, decision: Decision, refusal: Refusal }
 
 // The spec's rule for a large difference. It's spelled out here, apart from the code that it
 // checks.
@@ -33,6 +46,7 @@ pub spec fn is_justified(adjustment: Adjustment, tolerance: Int) -> Bool {
     :small => -tolerance <= adjustment.units <= tolerance
     :agreed(first) => not first.counter.is_same(count.counter)
       and count.units - first.units == count.moved - first.moved
+    :approved(manager) => not manager.is_same(count.counter)
   }
 }
 
@@ -44,6 +58,7 @@ pub type Stock {
 
   // The counts that aren't settled yet: each person's latest, oldest first.
   pub readonly open: List<Count> = [],
+  pub readonly refused: List<RefusedDecision> = [],
 }
   // Only movements and the listed adjustments change the book.
   claim @book == @moved + @adjustments.sum(adjustment => adjustment.units)
@@ -57,17 +72,33 @@ pub type Stock {
   // The book hasn't been adjusted since any open count, so no difference can be adjusted twice.
   claim every count in @open { @book - count.book == @moved - count.moved }
 
-// The events may come in any order. The book starts at 0.
-pub fn replay(class: ValueClass, events: [Event]) -> Stock {
+// Whether each approval came from someone who was a manager at the time.
+pub spec fn Stock.is_approved_by(self, managers: [Appointment]) -> Bool {
+  every adjustment in @adjustments {
+    if adjustment.basis is :approved(person) { people.is_manager(person, adjustment.at, managers) }
+  }
+}
+
+// The events may come in any order. The book starts at 0. `managers` are this store's.
+pub fn replay(class: ValueClass, managers: [Appointment], events: [Event]) -> Stock {
+  claim result.is_approved_by(managers)
+  claim result.class == class
+
   var stock = Stock { class }
-  for event in events.sorted_by(event => event.sort_key()) { stock.apply(event) }
+  for event in events.sorted_by(event => event.sort_key()) { stock.apply(event, managers) }
   stock
 }
 
-fn Stock.apply(edit self, event: Event) {
+fn Stock.apply(edit self, event: Event, managers: [Appointment]) {
+  claim if (old self).is_approved_by(managers) { @is_approved_by(managers) }
+  claim @class == old @class
+
   match event.kind {
     :movement(movement, units) => @move(movement, units)
     :count(counter, units) => @count(event.at, counter, units)
+    :decision(decision) => @decide(event.at, decision, managers) catch refusal {
+      @refused.push(RefusedDecision { at: event.at, decision, refusal })
+    }
   }
 }
 
@@ -103,6 +134,30 @@ fn Stock.basis_for(self, count: Count) -> Basis? {
   stands_alone =
     @open.size <= 1 and @open.all(earlier => not earlier.counter.is_same(count.counter))
   if stands_alone or match_found is not none { :small } else { none }
+}
+
+fn Stock.decide(edit self, at: Moment, decision: Decision, managers: [Appointment]) {
+  claim if fails { identical(self, old self) }
+  claim if succeeds and decision.verdict is :reject { @book == old @book }
+
+  // An approval makes just the change that the manager saw, and keeps what has moved since.
+  claim if succeeds and decision.verdict is :approve {
+    @book == old @book + decision.difference and any count in old @open {
+      count.at == decision.counted_at
+        and count.counter.is_same(decision.counted_by)
+        and @book == count.units + (@moved - count.moved)
+    }
+  }
+
+  if not people.is_manager(decision.manager, at, managers) { fail Refusal.not_a_manager }
+  index = @open.find_where(count => count.is_named_by(decision)) else fail Refusal.not_open
+  count = @open[index]
+  if count.counter.is_same(decision.manager) { fail Refusal.own_count }
+  if count.difference() != decision.difference { fail Refusal.difference_changed }
+  match decision.verdict {
+    :approve => @accept(at, count, :approved(decision.manager))
+    :reject => _ = @open.remove(index)
+  }
 }
 
 // Applies the count's difference, and closes every open count.

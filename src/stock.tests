@@ -1,11 +1,12 @@
-import ./events { Kind }
-import ./samples { count, hour, hourly, receipt, sale, usual_class }
+import ./events { Kind, Verdict }
+import ./samples { count, decision, hour, hourly, managers, receipt, sale, usual_class }
 
 // The book opens at 50, and the tolerance is 2.
-fn after(kinds: [Kind]) -> Stock { replay(usual_class(), hourly(kinds)) }
+fn after(kinds: [Kind]) -> Stock { replay(usual_class(), managers(), hourly(kinds)) }
 
 fn Stock.adjusted(self) -> List<Int> { @adjustments.map(adjustment => adjustment.units) }
 fn Stock.waiting(self) -> List<Int> { @open.map(waiting => waiting.difference()) }
+fn Stock.refusals(self) -> List<Refusal> { @refused.map(refused => refused.refusal) }
 
 test "each movement goes its own way" {
   into = each(Movement.opening, :receipt, :customer_return, :transfer_in)
@@ -60,6 +61,41 @@ test "after two people disagree, a third has to match one of them" {
 test "a sale that's recorded late, or at the moment of counting, comes before the count" {
   var history = hourly([receipt(0), count("Ann", 40)])
   history.push(Event { at: hour(each(1, 2)), kind: sale(10) })
-  stock = replay(usual_class(), history)
+  stock = replay(usual_class(), managers(), history)
   expect stock.book == 40 and stock.adjustments.is_empty() and stock.open.is_empty()
+}
+
+test "an approval applies the difference, and keeps the sales made while it waited" {
+  stock = after([count("Ann", 40), sale(15), decision("Meg", :approve, "Ann", 1, -10)])
+  expect stock.adjusted() == [-10] and stock.book == 25
+}
+
+test "a manager chooses between counts that disagree, and only once" {
+  stock = after([
+    count("Ann", 40),
+    count("Bob", 43),
+    decision("Meg", :approve, "Ann", 1, -10),
+    each(decision("Meg", :approve, "Ann", 1, -10), decision("Meg", :approve, "Bob", 2, -7)),
+  ])
+  expect stock.adjusted() == [-10] and stock.refusals() == [:not_open]
+}
+
+test "a rejected count can't be confirmed" {
+  stock = after([count("Ann", 40), decision("Meg", :reject, "Ann", 1, -10), count("Bob", 40)])
+  expect stock.book == 50 and stock.waiting() == [-10]
+}
+
+test "only a manager decides, and not on their own count" {
+  verdict = each(Verdict.all)
+  by_staff = after([count("Ann", 40), decision("Bob", verdict, "Ann", 1, -10)])
+  expect by_staff.refusals() == [:not_a_manager] and by_staff.waiting() == [-10]
+
+  by_counter = after([count("Meg", 40), decision("MEG", verdict, "Meg", 1, -10)])
+  expect by_counter.refusals() == [:own_count] and by_counter.waiting() == [-10]
+}
+
+test "an approval doesn't carry over to another count or another difference" {
+  approval = decision("Meg", :approve, "Ann", 2, -10)
+  expect after([sale(0), count("Ann", 40), count("Ann", 40), approval]).refusals() == [:not_open]
+  expect after([receipt(90), count("Ann", 40), approval]).refusals() == [:difference_changed]
 }
