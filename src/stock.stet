@@ -50,6 +50,12 @@ pub spec fn is_justified(adjustment: Adjustment, tolerance: Int) -> Bool {
   }
 }
 
+// The units of an adjustment that was small, and that no manager approved.
+pub spec fn small_units(adjustment: Adjustment, tolerance: Int) -> Int {
+  size = max(adjustment.units, -adjustment.units)
+  if size <= tolerance and adjustment.basis is not :approved(_) { size } else { 0 }
+}
+
 pub type Stock {
   pub readonly class: ValueClass,
   pub readonly book: Int = 0,
@@ -59,6 +65,16 @@ pub type Stock {
   // The counts that aren't settled yet: each person's latest, oldest first.
   pub readonly open: List<Count> = [],
   pub readonly refused: List<RefusedDecision> = [],
+
+  // The units of the small adjustments, in either direction, that no manager has reviewed.
+  pub readonly small_total: Size = 0,
+
+  // How many adjustments there were when a manager last approved an escalated count.
+  pub readonly reviewed: Size = 0,
+
+  // A count would have taken the total past its limit, so only a manager can settle the open
+  // counts.
+  pub readonly is_escalated: Bool = false,
 }
   // Only movements and the listed adjustments change the book.
   claim @book == @moved + @adjustments.sum(adjustment => adjustment.units)
@@ -71,6 +87,11 @@ pub type Stock {
 
   // The book hasn't been adjusted since any open count, so no difference can be adjusted twice.
   claim every count in @open { @book - count.book == @moved - count.moved }
+
+  claim @reviewed <= @adjustments.size
+  claim @small_total == @adjustments[@reviewed..].sum(each => small_units(each, @class.tolerance))
+  claim @small_total <= @class.small_limit
+  claim if @is_escalated { not @open.is_empty() }
 
 // Whether each approval came from someone who was a manager at the time.
 pub spec fn Stock.is_approved_by(self, managers: [Appointment]) -> Bool {
@@ -92,6 +113,12 @@ pub fn replay(class: ValueClass, managers: [Appointment], events: [Event]) -> St
 fn Stock.apply(edit self, event: Event, managers: [Appointment]) {
   claim if (old self).is_approved_by(managers) { @is_approved_by(managers) }
   claim @class == old @class
+
+  // Only a manager's approval starts the small total again.
+  claim @reviewed == old @reviewed
+    or (event.kind is :decision(decision)
+      and decision.verdict is :approve
+      and people.is_manager(decision.manager, event.at, managers))
 
   match event.kind {
     :movement(movement, units) => @move(movement, units)
@@ -115,13 +142,38 @@ fn Stock.count(edit self, at: Moment, counter: Person, units: Units) {
   claim @book == if @open.is_empty() { units } else { old @book }
   claim @moved == old @moved
 
-  count = Count { at, counter, units, book: @book, moved: @moved }
-  if @basis_for(count) is some(basis) {
-    @accept(at, count, basis)
-  } else {
-    @open.retain(earlier => not earlier.counter.is_same(counter))
-    @open.push(count)
+  // No count gets around an escalation.
+  claim if old @is_escalated { @is_escalated and @book == old @book }
+
+  // A first count that's small is accepted if the total has room for it, and escalates if not.
+  spec size = max(units - old @book, old @book - units)
+  claim if (old @open).is_empty() and size <= @class.tolerance {
+    if old @small_total + size <= @class.small_limit { @open.is_empty() } else { @is_escalated }
   }
+
+  // A large difference that a second person also finds is accepted.
+  claim every first in old @open {
+    if not first.counter.is_same(counter) and units - first.units == @moved - first.moved {
+      size <= @class.tolerance or old @is_escalated or @book == units
+    }
+  }
+
+  count = Count { at, counter, units, book: @book, moved: @moved }
+  if @is_escalated { return @hold(count) }
+  basis = @basis_for(count) else return @hold(count)
+  if basis is :small and @small_total + count.difference().abs() > @class.small_limit {
+    @hold(count)
+    @is_escalated = true
+  } else {
+    @accept(at, count, basis)
+  }
+}
+
+fn Stock.hold(edit self, count: Count) {
+  proved require @book - count.book == @moved - count.moved
+
+  @open.retain(earlier => not earlier.counter.is_same(count.counter))
+  @open.push(count)
 }
 
 // Returns why the counts are enough to accept this one, or none if they aren't.
@@ -156,7 +208,10 @@ fn Stock.decide(edit self, at: Moment, decision: Decision, managers: [Appointmen
   if count.difference() != decision.difference { fail Refusal.difference_changed }
   match decision.verdict {
     :approve => @accept(at, count, :approved(decision.manager))
-    :reject => _ = @open.remove(index)
+    :reject => {
+      _ = @open.remove(index)
+      if @open.is_empty() { @is_escalated = false }
+    }
   }
 }
 
@@ -164,11 +219,21 @@ fn Stock.decide(edit self, at: Moment, decision: Decision, managers: [Appointmen
 fn Stock.accept(edit self, at: Moment, count: Count, basis: Basis) {
   spec adjustment = Adjustment { at, units: count.units - count.book, count, basis }
   proved require is_justified(adjustment, @class.tolerance)
+  proved require if @is_escalated { basis is :approved(_) }
+  proved require if basis is :agreed(_) { small_units(adjustment, @class.tolerance) == 0 }
+  proved require @small_total + small_units(adjustment, @class.tolerance) <= @class.small_limit
 
   units = count.difference()
   @open.clear()
   if units != 0 {
     @book += units
     @adjustments.push(Adjustment { at, units, count, basis })
+  }
+
+  if basis is :small { @small_total += units.abs() }
+  if @is_escalated {
+    @is_escalated = false
+    @reviewed = @adjustments.size
+    @small_total = 0
   }
 }

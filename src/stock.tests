@@ -99,3 +99,41 @@ test "an approval doesn't carry over to another count or another difference" {
   expect after([sale(0), count("Ann", 40), count("Ann", 40), approval]).refusals() == [:not_open]
   expect after([receipt(90), count("Ann", 40), approval]).refusals() == [:difference_changed]
 }
+
+// These take the small total to 5, which is just at the limit, and leave the book at 49.
+fn at_the_limit(then: [Kind]) -> Stock {
+  after([count("Ann", 48), count("Ann", 50), count("Ann", 49)] + then)
+}
+
+test "small gains and losses both add to the total, which may reach the limit" {
+  stock = at_the_limit([count("Ann", 49)])
+  expect stock.adjusted() == [-2, 2, -1] and stock.small_total == 5 and not stock.is_escalated
+}
+
+test "the small difference that passes the limit waits for a manager" {
+  stock = at_the_limit([count("Ann", 48)])
+  expect stock.is_escalated and stock.book == 49 and stock.waiting() == [-1]
+}
+
+test "no recount ends an escalation" {
+  found = each(49, 48, 30)
+  stock = at_the_limit([count("Ann", 48), count("Bob", found), count("Cy", found)])
+  expect stock.is_escalated and stock.book == 49
+}
+
+test "approving an escalated count starts the total again" {
+  stock =
+    at_the_limit([count("Ann", 48), decision("Meg", :approve, "Ann", 4, -1), count("Ann", 46)])
+  expect stock.adjusted() == [-2, 2, -1, -1, -2] and stock.small_total == 2
+}
+
+test "a rejection or a large adjustment leaves the total as it was" {
+  rejected = at_the_limit([count("Ann", 48), decision("Meg", :reject, "Ann", 4, -1)])
+  expect not rejected.is_escalated and rejected.small_total == 5
+
+  large = at_the_limit([
+    count("Ann", 30),
+    each(count("Bob", 30), decision("Meg", :approve, "Ann", 4, -19)),
+  ])
+  expect large.book == 30 and large.small_total == 5
+}
