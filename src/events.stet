@@ -1,10 +1,14 @@
 // What a store records about one item.
 import ./people { Person }
-import ./policy { Units }
+import ./policy { PositiveUnits, Units }
 
 pub data Event { at: Moment, kind: Kind }
 
-pub type Kind = movement(Movement, Units) | count(Person, Units) | decision(Decision)
+pub type Kind =
+  | movement(Movement, Units)
+  | failed_pick(PositiveUnits)  // A picker wanted this many, and the shelf didn't have them.
+  | count(Person, Units)
+  | decision(Decision)
 
 pub type Verdict = approve | reject
 
@@ -30,12 +34,13 @@ pub table Movement | direction: Int {
   waste            | -1
 }
 
-// Orders events by time. A count includes whatever moved at the same moment.
+// Orders events by time. A count includes whatever moved or was picked at the same moment.
 pub fn Event.sort_key(self) -> (Moment, Int) {
   rank = match @kind {
     :movement(_, _) => 0
-    :count(_, _) => 1
-    :decision(_) => 2
+    :failed_pick(_) => 1
+    :count(_, _) => 2
+    :decision(_) => 3
   }
 
   (@at, rank)

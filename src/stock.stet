@@ -11,6 +11,8 @@ pub data Count {
   units: Units,
   book: Int,
   moved: Int,  // The net of all movements so far.
+  sold: Size,
+  failed_picks: Size,
 }
 
 pub fn Count.difference(self) -> Int { @units - @book }
@@ -60,6 +62,11 @@ pub type Stock {
   pub readonly class: ValueClass,
   pub readonly book: Int = 0,
   pub readonly moved: Int = 0,
+  pub readonly sold: Size = 0,
+
+  // The picks that failed although the book said that there was enough.
+  pub readonly failed_picks: Size = 0,
+  pub readonly last_accepted: Count? = none,
   pub readonly adjustments: List<Adjustment> = [],
 
   // The counts that aren't settled yet: each person's latest, oldest first.
@@ -75,6 +82,13 @@ pub type Stock {
   // A count would have taken the total past its limit, so only a manager can settle the open
   // counts.
   pub readonly is_escalated: Bool = false,
+
+  // A manager has rejected a count, and none has been accepted since.
+  pub readonly has_rejection: Bool = false,
+
+  // Each adjustment adds a strike, and a count that finds the book right can take one off.
+  pub readonly strikes: Size = 0,
+  strikes_changed: Moment = Moment.epoch(),
 }
   // Only movements and the listed adjustments change the book.
   claim @book == @moved + @adjustments.sum(adjustment => adjustment.units)
@@ -92,6 +106,13 @@ pub type Stock {
   claim @small_total == @adjustments[@reviewed..].sum(each => small_units(each, @class.tolerance))
   claim @small_total <= @class.small_limit
   claim if @is_escalated { not @open.is_empty() }
+
+  claim every count in @open { @is_not_before(count) }
+  claim if @last_accepted is some(count) { @is_not_before(count) }
+
+pub spec fn Stock.is_not_before(self, count: Count) -> Bool {
+  count.sold <= @sold and count.failed_picks <= @failed_picks
+}
 
 // Whether each approval came from someone who was a manager at the time.
 pub spec fn Stock.is_approved_by(self, managers: [Appointment]) -> Bool {
@@ -114,6 +135,9 @@ fn Stock.apply(edit self, event: Event, managers: [Appointment]) {
   claim if (old self).is_approved_by(managers) { @is_approved_by(managers) }
   claim @class == old @class
 
+  // Every adjustment is a strike.
+  claim if @adjustments.size > old @adjustments.size { @strikes == old @strikes + 1 }
+
   // Only a manager's approval starts the small total again.
   claim @reviewed == old @reviewed
     or (event.kind is :decision(decision)
@@ -122,6 +146,7 @@ fn Stock.apply(edit self, event: Event, managers: [Appointment]) {
 
   match event.kind {
     :movement(movement, units) => @move(movement, units)
+    :failed_pick(wanted) => if wanted <= @book { @failed_picks += 1 }
     :count(counter, units) => @count(event.at, counter, units)
     :decision(decision) => @decide(event.at, decision, managers) catch refusal {
       @refused.push(RefusedDecision { at: event.at, decision, refusal })
@@ -135,6 +160,7 @@ fn Stock.move(edit self, movement: Movement, units: Units) {
 
   @moved += movement.direction * units
   @book += movement.direction * units
+  if movement is :sale { @sold += units }
 }
 
 fn Stock.count(edit self, at: Moment, counter: Person, units: Units) {
@@ -158,7 +184,16 @@ fn Stock.count(edit self, at: Moment, counter: Person, units: Units) {
     }
   }
 
-  count = Count { at, counter, units, book: @book, moved: @moved }
+  count = Count {
+    at,
+    counter,
+    units,
+    book: @book,
+    moved: @moved,
+    sold: @sold,
+    failed_picks: @failed_picks,
+  }
+
   if @is_escalated { return @hold(count) }
   basis = @basis_for(count) else return @hold(count)
   if basis is :small and @small_total + count.difference().abs() > @class.small_limit {
@@ -171,6 +206,7 @@ fn Stock.count(edit self, at: Moment, counter: Person, units: Units) {
 
 fn Stock.hold(edit self, count: Count) {
   proved require @book - count.book == @moved - count.moved
+  proved require @is_not_before(count)
 
   @open.retain(earlier => not earlier.counter.is_same(count.counter))
   @open.push(count)
@@ -210,6 +246,7 @@ fn Stock.decide(edit self, at: Moment, decision: Decision, managers: [Appointmen
     :approve => @accept(at, count, :approved(decision.manager))
     :reject => {
       _ = @open.remove(index)
+      @has_rejection = true
       if @open.is_empty() { @is_escalated = false }
     }
   }
@@ -222,8 +259,12 @@ fn Stock.accept(edit self, at: Moment, count: Count, basis: Basis) {
   proved require if @is_escalated { basis is :approved(_) }
   proved require if basis is :agreed(_) { small_units(adjustment, @class.tolerance) == 0 }
   proved require @small_total + small_units(adjustment, @class.tolerance) <= @class.small_limit
+  proved require @is_not_before(count)
 
   units = count.difference()
+  @update_strikes(count)
+  @last_accepted = count
+  @has_rejection = false
   @open.clear()
   if units != 0 {
     @book += units
@@ -235,5 +276,17 @@ fn Stock.accept(edit self, at: Moment, count: Count, basis: Basis) {
     @is_escalated = false
     @reviewed = @adjustments.size
     @small_total = 0
+  }
+}
+
+// A right count only takes a strike off if the book has had time to go wrong again. Otherwise a
+// store could clear an item's record by counting it several times in a day.
+fn Stock.update_strikes(edit self, count: Count) {
+  if count.difference() != 0 {
+    @strikes += 1
+    @strikes_changed = count.at
+  } else if @strikes > 0 and count.at - @strikes_changed >= @class.shortest_days * 24h {
+    @strikes -= 1
+    @strikes_changed = count.at
   }
 }

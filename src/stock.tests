@@ -137,3 +137,26 @@ test "a rejection or a large adjustment leaves the total as it was" {
   ])
   expect large.book == 30 and large.small_total == 5
 }
+
+test "a failed pick only counts against a book that promised enough" {
+  expect after([:failed_pick(50), :failed_pick(51), :failed_pick(1)]).failed_picks == 2
+}
+
+test "only sales count as sold" {
+  expect after([sale(4), :movement(:waste, 1), :movement(:customer_return, 2), sale(3)]).sold == 7
+}
+
+test "a right count takes a strike off, but only once in each shortest interval" {
+  var history = hourly([count("Ann", 49), count("Ann", 48)])
+  week = 7 * 24
+  for (at, strikes) in [
+    (2 + week - 1, 2),
+    (2 + week, 1),
+    (3 + week, 1),
+    (2 + 2 * week, 0),
+    (9 * week, 0),
+  ] {
+    history.push(Event { at: hour(at), kind: count("Ann", 48) })
+    expect replay(usual_class(), managers(), history).strikes == strikes
+  }
+}
