@@ -1,0 +1,70 @@
+import ./events { Kind }
+import ./journal { Journal }
+import ./policy { Policy, UnitValue }
+import ./samples { count, decision, hour, hourly, managers, person, sale, usual_class }
+
+// Reviews one store, whose items each open at 50.
+fn review_at(at_hour: Int, items: [(Str, UnitValue, List<Kind>)]) -> Review {
+  var records = Journal.new(Policy.new([usual_class()]), hour(at_hour))
+  records.appoint("York", managers()[0])
+  for (item, value, kinds) in items {
+    records.add_item(item, value)
+    for event in hourly(kinds) { records.record("York", item, event) }
+  }
+
+  records.review()
+}
+
+test "an adjustment shows the book at its count, its value and who backed it" {
+  review = review_at(9, [
+    ("a", 1.50, [count("Ann", 49)]),
+    ("b", 1.50, [count("Ann", 40), sale(5), count("Bob", 35)]),
+    ("c", 1.50, [count("Ann", 60), sale(5), decision("Meg", :approve, "Ann", 1, 10)]),
+  ])
+  expect adjustments(review)
+      .map(row => "{row.counted}-{row.book}={row.adjustment} {row.value} {row.basis}")
+    == ["49-50=-1 -1.50 small", "35-45=-10 -15.00 agreed", "60-50=10 15.00 approved"]
+  expect adjustments(review).map(row => row.backed_by?.name else "") == ["", "Ann", "Meg"]
+}
+
+test "a manager sees each of the counts that disagree" {
+  review = review_at(9, [("a", 2, [count("Ann", 40), count("Bob", 43)])])
+  expect approvals(review).map(row => "{row.counted_by} {row.difference} {row.value}")
+    == ["Ann -10 -20.00", "Bob -7 -14.00"]
+}
+
+test "the count list puts recounts first, then higher values, and says who mustn't recount" {
+  review = review_at(9, [("a", 1, []), ("b", 9, []), ("c", 1, [count("Ann", 40)])])
+  rows = counts(review, 0s)
+  expect rows.map(row => row.item) == ["c", "b", "a"]
+  expect rows[0].not_by == person("Ann") and rows[1].not_by is none
+}
+
+test "the count list looks as far ahead as it's asked to" {
+  review = review_at(1 + 39 * 24, [("a", 1, [count("Ann", 50)])])
+  expect counts(review, 23h).is_empty() and counts(review, 24h).size == 1
+}
+
+test "a value that can't be held is a failure" {
+  review = review_at(9, [("a", 90_000_000_000_000_000, [count("Ann", 48)])])
+  expect adjustments(review) fails ValueTooLarge { .. }
+}
+
+type Shelf = Int where 44 <= it <= 52
+type Act = ann(Shelf) | bob(Shelf) | sell | fail_pick
+
+test "a figure with no confidence is on exactly one list, and any other on none" (
+  acts: List<Act>,
+  days: u8,
+) {
+  kinds = acts.map(act => match act {
+    :ann(units) => count("Ann", units)
+    :bob(units) => count("Bob", units)
+    :sell => sale(3)
+    :fail_pick => Kind.failed_pick(1)
+  })
+
+  review = review_at(kinds.size + Int(days) * 24, [("a", 1, kinds)])
+  list_count = counts(review, 0s).size + min(approvals(review).size, 1)
+  expect list_count == if confidence(review)[0].confidence == 0 { 1 } else { 0 }
+}
