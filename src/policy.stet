@@ -1,4 +1,5 @@
 // What the planners supply: tolerances and counting intervals, by the value of an item.
+import csv { Csv }
 
 pub type Money = Decimal(2)
 pub type UnitValue = Money where 0 <= it
@@ -10,7 +11,7 @@ pub type PositiveUnits = Int where 1 <= it <= 1_000_000_000
 pub type Days = Int where 1 <= it <= 36_500
 
 // The rules for items whose unit value is at least `min_value`, up to where the next class starts.
-pub data ValueClass {
+pub data ValueClass is Csv {
   name: Text,
   min_value: UnitValue,
   tolerance: Units,    // A difference of more units than this is large.
