@@ -1,0 +1,3 @@
+store,manager,from,until
+Bath,Raj,,
+York,Meg,,
