@@ -52,3 +52,15 @@ test "a count clears the failed picks before it, but an approval doesn't clear l
   expect outlook_at(4, [count("Ann", 40), :failed_pick(1), :failed_pick(1), approval]).next
     == :count(:failed_picks, hour(4))
 }
+
+test "approving a count doesn't bury a later one that found something else" {
+  for (counter, at_hour, difference, is_trusted) in [
+    ("Ann", 1, -10, false),
+    ("Bob", 2, -30, true),
+  ] {
+    approval = decision("Meg", :approve, counter, at_hour, difference)
+    outlook = outlook_at(3, [count("Ann", 40), count("Bob", 20), approval])
+    expect outlook.confidence == if is_trusted { 100 } else { 0 }
+    expect (outlook.next is :count(:rejected, _)) == not is_trusted
+  }
+}

@@ -83,7 +83,7 @@ pub type Stock {
   // counts.
   pub readonly is_escalated: Bool = false,
 
-  // A manager has rejected a count, and none has been accepted since.
+  // A manager has rejected a count or approved an earlier one over it, so a new count is needed.
   pub readonly has_rejection: Bool = false,
 
   // Each adjustment adds a strike, and a count that finds the book right can take one off.
@@ -243,7 +243,12 @@ fn Stock.decide(edit self, at: Moment, decision: Decision, managers: [Appointmen
   if count.counter.is_same(decision.manager) { fail Refusal.own_count }
   if count.difference() != decision.difference { fail Refusal.difference_changed }
   match decision.verdict {
-    :approve => @accept(at, count, :approved(decision.manager))
+    :approve => {
+      // The manager may not have seen a later count, and more may have gone missing by then.
+      overrules = @open[index + 1..].any(later => later.difference() != count.difference())
+      @accept(at, count, :approved(decision.manager))
+      @has_rejection = overrules
+    }
     :reject => {
       _ = @open.remove(index)
       @has_rejection = true
