@@ -114,6 +114,10 @@ pub spec fn Stock.is_not_before(self, count: Count) -> Bool {
   count.sold <= @sold and count.failed_picks <= @failed_picks
 }
 
+spec fn Stock.latest_count(self) -> Count? {
+  if @open.is_empty() { @last_accepted } else { @open.last() }
+}
+
 // Whether each approval came from someone who was a manager at the time.
 pub spec fn Stock.is_approved_by(self, managers: [Appointment]) -> Bool {
   every adjustment in @adjustments {
@@ -134,6 +138,17 @@ pub fn replay(class: ValueClass, managers: [Appointment], events: [Event]) -> St
 fn Stock.apply(edit self, event: Event, managers: [Appointment]) {
   claim if (old self).is_approved_by(managers) { @is_approved_by(managers) }
   claim @class == old @class
+
+  // A movement changes the book by its units, and nothing else changes what has moved.
+  claim match event.kind {
+    :movement(movement, units) => @book == old @book + movement.direction * units
+      and @moved == old @moved + movement.direction * units
+    else => @moved == old @moved
+  }
+
+  // An accepted adjustment is never changed or dropped.
+  claim @adjustments.size >= old @adjustments.size
+  claim @adjustments[..old @adjustments.size] == old @adjustments
 
   // Every adjustment is a strike.
   claim if @adjustments.size > old @adjustments.size { @strikes == old @strikes + 1 }
@@ -167,6 +182,19 @@ fn Stock.count(edit self, at: Moment, counter: Person, units: Units) {
   // Either the count is accepted and the book matches the shelf, or it waits and the book stays.
   claim @book == if @open.is_empty() { units } else { old @book }
   claim @moved == old @moved
+
+  // The count is kept as it was given, with the book at this moment.
+  claim @latest_count() is some(entry)
+    and entry.at == at
+    and entry.counter.is_same(counter)
+    and entry.units == units
+    and entry.book == old @book
+    and entry.moved == @moved
+
+  // A count makes a large change only if someone else's waiting count agrees with it.
+  claim -@class.tolerance <= @book - old @book <= @class.tolerance or any first in old @open {
+    not first.counter.is_same(counter) and units - first.units == @moved - first.moved
+  }
 
   // No count gets around an escalation.
   claim if old @is_escalated { @is_escalated and @book == old @book }
@@ -227,6 +255,15 @@ fn Stock.basis_for(self, count: Count) -> Basis? {
 fn Stock.decide(edit self, at: Moment, decision: Decision, managers: [Appointment]) {
   claim if fails { identical(self, old self) }
   claim if succeeds and decision.verdict is :reject { @book == old @book }
+
+  // A manager's answer on someone else's count is taken, if that's the only one waiting.
+  claim if old @open is [only]
+      and only.at == decision.counted_at
+      and only.counter.is_same(decision.counted_by)
+      and only.units - only.book == decision.difference
+      and not only.counter.is_same(decision.manager) {
+    succeeds == people.is_manager(decision.manager, at, managers)
+  }
 
   // An approval makes just the change that the manager saw, and keeps what has moved since.
   claim if succeeds and decision.verdict is :approve {
