@@ -12,6 +12,10 @@ SPEC.md leaves these open. Each has the answer that the program uses today.
 4. **How closely must two counts agree?** Exactly, once the movements between them are allowed for.
 5. **Are tolerances in units or in money?** In units. An item's value chooses its class, and the
    class has the tolerance.
+6. **Should past decisions be frozen?** They aren't. Each run replays the whole history under today's
+   classes and unit values, so changing those, or adding a late movement, can change an adjustment
+   that an earlier run listed. Whoever posts adjustments has to compare with what they've posted.
+7. **Is an opening figure trusted?** No. An item is due, with confidence 0, until it's first counted.
 
 ## What must always hold
 1. An adjustment is the counted units minus the book figure at the moment of counting.
@@ -23,3 +27,43 @@ SPEC.md leaves these open. Each has the answer that the program uses today.
 5. A figure that's in doubt is never shown as trusted, and is always on the count list or waiting
    for a manager.
 6. An item that keeps being wrong is never counted less often for it.
+
+## Other rules
+Counts:
+- A person's new count replaces their waiting one, and never clears it, even if it matches the book.
+- An independent recount that's within the tolerance is accepted, and overrules the first count.
+- Once two people's counts are waiting, a further count is accepted only if it agrees with one.
+- Accepting a count closes all the others that were waiting. One that matches the book makes no
+  adjustment.
+- A count that matches the book takes one strike off, if it's at least `shortest_days` after the
+  count that last changed the strikes.
+- A failed pick is ignored if the book had fewer units than the picker wanted.
+- Time, sales and failed picks are measured from when the last accepted count was taken.
+
+Managers:
+- A manager may decide on any waiting count, even one that isn't on the approvals list yet.
+- A decision is refused if its difference isn't the count's, as when a late movement has changed it.
+- Rejecting the last waiting count, or approving one when a later one found a different difference,
+  calls for a new count, with the reason `rejected`.
+- An appointment includes `from` and excludes `until`. Keep a past manager's row, or their decisions
+  are refused.
+
+Lists:
+- A figure that's waiting for a manager isn't on the count list.
+- Each store's count list goes by reason (`recount`, `rejected`, `negative_book`, `failed_picks`,
+  `never_counted`, `sales`, `interval`), then by the earliest due, then by the highest unit value.
+- Times are printed in UTC, and a day is 24 hours.
+- A cell that a spreadsheet would run as a formula gets a ' before it, and a row with a minus sign
+  may be in quotes.
+
+Input:
+- Records at the same moment go in the order movements, failed picks, counts, decisions, and then in
+  the order given.
+- Records dated after the review are left out, and the command says how many.
+- Names are compared without case or surrounding spaces. Store and item codes keep their case.
+- A book starts at 0, and `opening` adds to it. Two identical movements are two movements.
+- A bad row, or an item that isn't in items.csv, stops the run, since a skipped sale would look like a
+  loss. Every file needs its header, even with no rows.
+- One class has to start at a value of 0, and no two at the same value.
+- A quantity is a whole number up to a billion, an interval is 1 to 36,500 days, and money has two
+  decimal places.

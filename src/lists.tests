@@ -1,4 +1,4 @@
-import ./events { Kind }
+import ./events { Event, Kind }
 import ./journal { Journal }
 import ./policy { Policy, UnitValue }
 import ./samples { count, decision, hour, hourly, managers, person, sale, usual_class }
@@ -67,4 +67,13 @@ test "a figure with no confidence is on exactly one list, and any other on none"
   review = review_at(kinds.size + Int(days) * 24, [("a", 1, kinds)])
   list_count = counts(review, 0s).size + min(approvals(review).size, 1)
   expect list_count == if confidence(review)[0].confidence == 0 { 1 } else { 0 }
+}
+
+test "the README's example" {
+  (classes, ann, opened, counted, now) = ([usual_class()], person("Ann"), hour(0), hour(1), hour(2))
+  var records = Journal.new(Policy.new(classes), now)
+  records.add_item("soap", 1.20)
+  records.record("York", "soap", Event { at: opened, kind: :movement(:opening, 50) })
+  records.record("York", "soap", Event { at: counted, kind: :count(ann, 40) })
+  expect counts(records.review(), 24h).map(row => (row.reason, row.not_by)) == [(:recount, ann)]
 }
