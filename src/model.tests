@@ -1,155 +1,192 @@
-// Checks the fold against a slow model, which is written from SPEC.md and NOTES.md and calls none
-// of the library's rules. It keeps no running totals, and adds up the history whenever it needs
-// one.
-import ./events { Kind }
-import ./samples { count, decision, hourly, managers, receipt, sale, usual_class }
-import ./stock
+// A slow model of a small chain, which is written from SPEC.md, README.md and NOTES.md and calls
+// none of the library's rules. It keeps no tallies, and adds up the records whenever it needs one.
+// comparison.tests checks the library against it. Times are in hours.
+import ./events { Movement, Verdict }
+import ./policy { PositiveUnits, UnitValue, Units }
+import ./stock { Refusal }
 
-type Name = ann | bob | meg
-type Few = Int where 0 <= it <= 9
-type Error = Int where -4 <= it <= 4
+pub type Name = ann | bob | meg | raj
+pub type Store = bath | york
 
-// A count is given by its distance from the book, and a decision is about someone's latest count,
-// so that random steps often agree and often name a count that's waiting.
-type Step =
-  | sell(Few)
-  | receive(Few)
-  | count(Name, Error)
-  | decide(by: Name, approves: Bool, counter: Name)
+pub table Class | from: UnitValue | tolerance: Int | limit: Int | days: Int | shortest: Int
+    | sales: Int | picks: Int {
+  middling | 10  | 1 | 2 | 9  | 2 | 12  | 3
+  dear     | 100 | 0 | 0 | 7  | 7 | 5   | 1
+  cheap    | 0   | 2 | 5 | 40 | 7 | 100 | 2
+}
 
-data Seen { hour: Int, by: Name, units: Int }
-data Change { hour: Int, units: Int }
+// The values are at the edges of their classes.
+pub table Item | value: UnitValue | class: Class {
+  comb         | 1.50             | :cheap
+  kettle       | 10               | :middling
+  soap         | 9.99             | :cheap
+  watch        | 100              | :dear
+}
 
-type Model {
-  movements: List<Change> = [Change { hour: 0, units: 50 }],
-  adjustments: List<Change> = [],
+// Meg runs Bath throughout. She hands York over to Raj, who also helps at Bath for a while.
+pub const handover = 48
+pub const help_ends = 336
+
+fn is_manager(name: Name, store: Store, hour: Int) -> Bool {
+  match store {
+    :bath => name == :meg or (name == :raj and handover <= hour < help_ends)
+    :york => name == if hour < handover { :meg } else { :raj }
+  }
+}
+
+pub data Answer { by: Name, verdict: Verdict, counter: Name, counted: Int, difference: Int }
+
+pub type Fact =
+  | moved(Movement, Units)
+  | missed(PositiveUnits)
+  | counted(Name, Units)
+  | answered(Answer)
+
+pub data Record { store: Store, item: Item, hour: Int, fact: Fact }
+
+pub data Seen { hour: Int, by: Name, units: Int, book: Int }
+
+pub fn Seen.difference(self) -> Int { @units - @book }
+
+pub data Acceptance { hour: Int, seen: Seen, basis: Text, backer: Name? = none }
+
+// One item in one store.
+pub data Shelf {
+  store: Store,
+  item: Item,
+  records: List<Record>,
+  accepted: List<Acceptance> = [],
   unreviewed: List<Int> = [],
   waiting: List<Seen> = [],
+  refused: List<(Int, Name, Refusal)> = [],
   is_escalated: Bool = false,
+  needs_new_count: Bool = false,
 }
 
-fn Model.book_before(self, hour: Int) -> Int {
-  (@movements + @adjustments).filter(change => change.hour < hour).sum(change => change.units)
+pub fn Shelf.as_of(now: Int, store: Store, item: Item, all: [Record]) -> Shelf {
+  records = all.filter(each => each.store == store and each.item == item and each.hour <= now)
+  var shelf = Shelf { store, item, records }
+  for hour in Set.of(records.map(each => each.hour)).keys().sorted() {
+    facts = records.filter(each => each.hour == hour).map(each => each.fact)
+    for fact in facts {
+      if fact is :counted(by, units) { shelf.count(hour, by, units) }
+    }
+
+    for fact in facts {
+      if fact is :answered(answer) { shelf.decide(hour, answer) }
+    }
+  }
+
+  shelf
 }
 
-fn Model.difference(self, seen: Seen) -> Int { seen.units - @book_before(seen.hour) }
-
-fn Model.agree(self, first: Seen, second: Seen) -> Bool {
-  between = @movements.filter(change => first.hour < change.hour < second.hour)
-  first.by != second.by and first.units + between.sum(change => change.units) == second.units
+pub fn Shelf.adjustments(self) -> List<Acceptance> {
+  @accepted.filter(each => each.seen.difference() != 0)
 }
 
-fn Model.accept(edit self, hour: Int, seen: Seen) {
-  units = @difference(seen)
-  if units != 0 { @adjustments.push(Change { hour, units }) }
+fn Shelf.moved_by(self, hour: Int) -> Int {
+  @records.filter(each => each.hour <= hour).sum(each => match each.fact {
+    :moved(:opening | :receipt | :customer_return | :transfer_in, units) => units
+    :moved(_, units) => -units
+    else => 0
+  })
+}
+
+fn Shelf.adjusted_by(self, hour: Int) -> Int {
+  @accepted.filter(each => each.hour <= hour).sum(each => each.seen.difference())
+}
+
+pub fn Shelf.book(self, hour: Int) -> Int { @moved_by(hour) + @adjusted_by(hour) }
+
+pub fn Shelf.last_counted(self) -> Int? { @accepted.last()?.seen.hour }
+
+fn Shelf.since_count(self) -> List<Record> {
+  counted = @last_counted() else return @records
+  @records.filter(each => each.hour > counted)
+}
+
+pub fn Shelf.sold_since(self) -> Int {
+  @since_count().sum(each => if each.fact is :moved(:sale, units) { units } else { 0 })
+}
+
+pub fn Shelf.failed_picks_since(self) -> Int {
+  @since_count().count(
+    each => each.fact is :missed(wanted)
+      and wanted <= @moved_by(each.hour) + @adjusted_by(each.hour - 1)
+  )
+}
+
+pub fn Shelf.strikes(self) -> Int {
+  var strikes = 0, changed = 0
+  for seen in @accepted.map(each => each.seen) {
+    if seen.difference() != 0 {
+      (strikes, changed) = (strikes + 1, seen.hour)
+    } else if strikes > 0 and seen.hour >= changed + 24 * @item.class.shortest {
+      (strikes, changed) = (strikes - 1, seen.hour)
+    }
+  }
+
+  strikes
+}
+
+fn Shelf.agree(self, first: Seen, second: Seen) -> Bool {
+  between = @moved_by(second.hour) - @moved_by(first.hour)
+  first.by != second.by and first.units + between == second.units
+}
+
+fn Shelf.accept(edit self, take acceptance: Acceptance) {
+  @accepted.push(acceptance)
   @waiting = []
+  @needs_new_count = false
 }
 
-fn Model.count(edit self, seen: Seen) {
-  size = @difference(seen).abs()
-  is_agreed = @waiting.any(first => @agree(first, seen))
+fn Shelf.count(edit self, hour: Int, by: Name, units: Int) {
+  seen = Seen { hour, by, units, book: @book(hour) }
+  size = seen.difference().abs()
+  is_small = size <= @item.class.tolerance
+  backer = @waiting.first_where(first => @agree(first, seen))?.by
   is_first_or_recount = match @waiting {
     [] => true
-    [first] => first.by != seen.by
+    [first] => first.by != by
     else => false
   }
 
-  if not @is_escalated and size > 2 and is_agreed { return @accept(seen.hour, seen) }
-  if not @is_escalated and size <= 2 and (is_agreed or is_first_or_recount) {
-    if @unreviewed.sum() + size <= 5 {
+  if not @is_escalated and not is_small and backer is not none {
+    return @accept(Acceptance { hour, seen, basis: "agreed", backer })
+  }
+
+  if not @is_escalated and is_small and (backer is not none or is_first_or_recount) {
+    if @unreviewed.sum() + size <= @item.class.limit {
       @unreviewed.push(size)
-      return @accept(seen.hour, seen)
+      return @accept(Acceptance { hour, seen, basis: "small" })
     }
 
     @is_escalated = true
   }
 
-  @waiting = @waiting.filter(first => first.by != seen.by) + [seen]
+  @waiting = @waiting.filter(first => first.by != by) + [seen]
 }
 
-fn Model.decide(edit self, hour: Int, by: Name, approves: Bool, counter: Name) -> Kind {
-  verdict: events.Verdict = if approves { :approve } else { :reject }
-  seen = @waiting.first_where(each => each.by == counter)
-    else return decision(by.name, verdict, counter.name, hour - 1, 0)
-  kind = decision(by.name, verdict, counter.name, seen.hour, @difference(seen))
-  if by != :meg or counter == :meg { return kind }
+fn Shelf.named_by(self, hour: Int, answer: Answer) -> Int {
+  if not is_manager(answer.by, @store, hour) { fail Refusal.not_a_manager }
+  place = @waiting.find_where(each => each.by == answer.counter and each.hour == answer.counted)
+    else fail Refusal.not_open
+  if answer.by == answer.counter { fail Refusal.own_count }
+  if answer.difference != @waiting[place].difference() { fail Refusal.difference_changed }
+  place
+}
 
-  if approves {
-    @accept(hour, seen)
+fn Shelf.decide(edit self, hour: Int, answer: Answer) {
+  place = @named_by(hour, answer) catch refusal { return @refused.push((hour, answer.by, refusal)) }
+  if answer.verdict == :approve {
+    is_disputed = @waiting[place..].any(each => each.difference() != answer.difference)
+    @accept(Acceptance { hour, seen: @waiting[place], basis: "approved", backer: answer.by })
+    @needs_new_count = is_disputed
     if @is_escalated { @unreviewed = [] }
   } else {
-    @waiting.retain(each => each.by != counter)
+    @waiting.retain(each => each.by != answer.counter)
+    @needs_new_count = true
   }
 
   if @waiting.is_empty() { @is_escalated = false }
-  kind
-}
-
-// Takes the step, and returns it as the library's event.
-fn Model.step(edit self, hour: Int, step: Step) -> Kind {
-  match step {
-    :sell(units) => {
-      @movements.push(Change { hour, units: -units })
-      sale(units)
-    }
-    :receive(units) => {
-      @movements.push(Change { hour, units })
-      receipt(units)
-    }
-    :count(by, error) => {
-      units = max(@book_before(hour) + error, 0)
-      @count(Seen { hour, by, units })
-      count(by.name, units)
-    }
-    :decide(by, approves, counter) => @decide(hour, by, approves, counter)
-  }
-}
-
-test "the fold matches the model, whichever way round the events come" (steps: List<Step>) {
-  var model = Model {}, kinds = List<Kind>()
-  for index, step in steps {
-    kinds.push(model.step(index + 1, step))
-    actual = stock.replay(usual_class(), managers(), hourly(kinds).reversed())
-    expect actual.book == model.book_before(index + 2)
-    expect actual.adjustments.map(each => (each.at, each.units))
-      == model.adjustments.map(each => (samples.hour(each.hour), each.units))
-    expect actual.open.map(each => each.at) == model.waiting.map(each => samples.hour(each.hour))
-    expect actual.is_escalated == model.is_escalated
-    expect actual.small_total == model.unreviewed.sum()
-  }
-}
-
-test "two honest counts bring the book to the shelf" (
-  stolen: Few,
-  before: Few,
-  between: Few,
-  after: Few,
-) {
-  shelf = 50 - stolen - before
-  kinds = [
-    sale(before),
-    count("Ann", shelf),
-    sale(between),
-    count("Bob", shelf - between),
-    sale(after),
-  ]
-  actual = stock.replay(usual_class(), managers(), hourly(kinds))
-  expect actual.book == shelf - between - after
-  expect actual.adjustments.sum(each => each.units) == -stolen
-}
-
-test "one person alone never moves the book past the small limit" (steps: List<Step>) {
-  var model = Model {}, kinds = List<Kind>()
-  for index, step in steps {
-    by_meg: Step = match step {
-      :count(_, error) => :count(:meg, error)
-      :decide(_, approves, _) => :decide(:meg, approves, :meg)
-      else => step
-    }
-
-    kinds.push(model.step(index + 1, by_meg))
-  }
-
-  actual = stock.replay(usual_class(), managers(), hourly(kinds))
-  expect actual.adjustments.sum(each => each.units.abs()) <= 5
 }
