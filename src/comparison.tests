@@ -3,12 +3,14 @@
 import random
 import ./events { Event, Kind, Movement, Verdict }
 import ./journal { Journal, Review }
+import ./lists
 import ./model { Answer, Class, Fact, Item, Name, Record, Shelf, Store }
-import ./outlook
+import ./model_lists
+import ./outlook { CountReason, Escalation }
 import ./people { Appointment }
 import ./policy { Policy, ValueClass }
 import ./samples { count, decision, hour, hourly, managers, person, sale, usual_class }
-import ./stock
+import ./stock { Refusal }
 
 type Few = Int where 0 <= it <= 9
 type Error = Int where -4 <= it <= 4
@@ -156,8 +158,20 @@ fn expect_same_figures(review: Review, shelves: [Shelf], now: Int) {
   }
 }
 
+fn expect_same_lists(review: Review, shelves: [Shelf], now: Int) {
+  expect lists.adjustments(review) == model_lists.adjustments(shelves)
+  expect lists.approvals(review) == model_lists.approvals(shelves)
+  expect lists.confidence(review) == model_lists.confidence(shelves, now)
+  expect lists.refusals(review) == model_lists.refusals(shelves)
+  for hours_ahead in [0, 168, 1000] {
+    expect lists.counts(review, hours_ahead * 1h) == model_lists.counts(shelves, now, hours_ahead)
+  }
+}
+
 fn expect_as_modeled(records: [Record], now: Int) {
-  expect_same_figures(journal_of(records, now).review(), shelves_of(records, now), now)
+  (review, shelves) = (journal_of(records, now).review(), shelves_of(records, now))
+  expect_same_figures(review, shelves, now)
+  expect_same_lists(review, shelves, now)
 }
 
 test "the library matches the model, whichever way round the records come" (
@@ -192,15 +206,43 @@ fn likely_act(edit rng: random.Rng) -> Act {
   }
 }
 
-test "the library matches the model over long histories, in any order" {
-  var rng = random.new(u64(each(0..60))), chain = Chain {}
-  for _ in 0..80 {
-    chain.play(one_of(edit rng, Gap.all), likely_act(edit rng))
-    expect_as_modeled(chain.records, chain.now)
+const long_histories = 60
+
+fn long_history(seed: Int) -> List<Record> {
+  var rng = random.new(u64(seed)), chain = Chain {}
+  for _ in 0..80 { chain.play(one_of(edit rng, Gap.all), likely_act(edit rng)) }
+  chain.records
+}
+
+test "the library matches the model at each moment of a long history, in any order" {
+  seed = each(0..long_histories)
+  records = long_history(seed)
+  var shuffled = copy records, rng = random.new(u64(seed))
+  rng.shuffle(edit shuffled)
+  for index, record in records {
+    expect_as_modeled(records[..index + 1], record.hour)
+    expect_as_modeled(shuffled, record.hour)
+  }
+}
+
+test "the long histories reach every basis, next step and refusal, and shorten intervals" {
+  var reached = Set<Text>()
+  for seed in 0..long_histories {
+    records = long_history(seed)
+    for index, record in records {
+      review = journal_of(records[..index + 1], record.hour).review()
+      reached.extend(lists.adjustments(review).map(row => row.basis))
+      reached.extend(lists.refusals(review).map(row => row.reason))
+      reached.extend(lists.confidence(review).map(row => row.next))
+      reached.extend(lists.confidence(review).map(row => "{row.class} {row.interval_days}"))
+    }
   }
 
-  rng.shuffle(edit chain.records)
-  expect_as_modeled(chain.records, chain.now)
+  wanted = CountReason.all.map(reason => "count:{reason.name}")
+    + Escalation.all.map(reason => "manager:{reason.name}")
+    + Refusal.all.map(refusal => "{refusal.message}")
+    + ["small", "agreed", "approved", "cheap 40", "cheap 20", "cheap 10", "cheap 7"]
+  expect wanted.filter(outcome => not reached.has(outcome)) == []
 }
 
 test "two honest counts bring the book to the shelf" (
