@@ -1,4 +1,5 @@
 // What a store records about one item.
+import ./history
 import ./people { Person }
 import ./policy { PositiveUnits, Units }
 
@@ -32,6 +33,15 @@ pub table Movement | direction: Int {
   transfer_out     | -1
   supplier_return  | -1
   waste            | -1
+}
+
+pub fn in_order(events: [Event]) -> List<Event> {
+  // No event is lost or repeated, and those that tie stay in the order given.
+  claim is_permutation(result, events)
+  claim history.is_in_order(result)
+  claim keeps_ties(result, events, history.comes_before)
+
+  events.sorted_by(event => event.sort_key())
 }
 
 // Orders events by time. A count includes whatever moved or was picked at the same moment.

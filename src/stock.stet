@@ -1,6 +1,7 @@
 // Folds the events of one item in one store into its book figure, and decides which counts may
 // change that figure.
-import ./events { Decision, Event, Movement }
+import ./events { Decision, Event, Movement, in_order }
+import ./history
 import ./people { Appointment, Person }
 import ./policy { Units, ValueClass }
 
@@ -130,8 +131,19 @@ pub fn replay(class: ValueClass, managers: [Appointment], events: [Event]) -> St
   claim result.is_approved_by(managers)
   claim result.class == class
 
+  // Every movement is applied once, in its own direction.
+  claim result.moved == events.sum(history.moved)
+  claim result.sold == events.sum(history.sold)
+
+  ordered = in_order(events)
   var stock = Stock { class }
-  for event in events.sorted_by(event => event.sort_key()) { stock.apply(event, managers) }
+  for done, event in ordered {
+    invariant stock.moved == ordered[..done].sum(history.moved)
+    invariant stock.sold == ordered[..done].sum(history.sold)
+
+    stock.apply(event, managers)
+  }
+
   stock
 }
 
@@ -145,6 +157,9 @@ fn Stock.apply(edit self, event: Event, managers: [Appointment]) {
       and @moved == old @moved + movement.direction * units
     else => @moved == old @moved
   }
+
+  claim @moved == old @moved + history.moved(event)
+  claim @sold == old @sold + history.sold(event)
 
   // An accepted adjustment is never changed or dropped.
   claim @adjustments.size >= old @adjustments.size

@@ -1,0 +1,36 @@
+// What the records of one item in one store say by themselves. Only claims use these terms. They're
+// spelled out apart from the code that they check, and read none of its tallies.
+import ./events { Event, Kind }
+
+// Records go by time. At one moment they go movements, failed picks, counts and then decisions.
+pub spec fn comes_before(first: Event, second: Event) -> Bool {
+  first.at < second.at or (first.at == second.at and turn(first.kind) < turn(second.kind))
+}
+
+spec fn turn(kind: Kind) -> Int {
+  match kind {
+    :movement(_, _) => 1
+    :failed_pick(_) => 2
+    :count(_, _) => 3
+    :decision(_) => 4
+  }
+}
+
+pub spec fn is_in_order(records: [Event]) -> Bool {
+  every later in 0..records.size {
+    every earlier in 0..later { not comes_before(records[later], records[earlier]) }
+  }
+}
+
+// What a record adds to the book.
+pub spec fn moved(record: Event) -> Int {
+  match record.kind {
+    :movement(:opening | :receipt | :customer_return | :transfer_in, units) => units
+    :movement(:sale | :transfer_out | :supplier_return | :waste, units) => -units
+    :failed_pick(_) | :count(_, _) | :decision(_) => 0
+  }
+}
+
+pub spec fn sold(record: Event) -> Int {
+  if record.kind is :movement(:sale, units) { units } else { 0 }
+}
