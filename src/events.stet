@@ -36,12 +36,11 @@ pub table Movement | direction: Int {
 }
 
 pub fn in_order(events: [Event]) -> List<Event> {
-  // No event is lost or repeated, and those that tie stay in the order given.
-  claim is_permutation(result, events)
-  claim history.is_in_order(result)
-  claim keeps_ties(result, events, history.comes_before)
+  claim result == history.ordered(events)
 
-  events.sorted_by(event => event.sort_key())
+  sorted = events.sorted_by(event => event.sort_key())
+  proof stable_sorts_agree(sorted, history.ordered(events), events, history.comes_before)
+  sorted
 }
 
 // Orders events by time. A count includes whatever moved or was picked at the same moment.

@@ -22,6 +22,15 @@ pub spec fn is_in_order(records: [Event]) -> Bool {
   }
 }
 
+// Each record once, in order. Those that tie stay in the order given.
+pub spec fn ordered(records: [Event]) -> [Event] {
+  claim is_permutation(result, records)
+  claim is_in_order(result)
+  claim keeps_ties(result, records, comes_before)
+
+  records.sorted_by(record => (record.at, turn(record.kind)))
+}
+
 // What a record adds to the book.
 pub spec fn moved(record: Event) -> Int {
   match record.kind {

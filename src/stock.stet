@@ -4,6 +4,9 @@ import ./events { Decision, Event, Movement, in_order }
 import ./history
 import ./people { Appointment, Person }
 import ./policy { Units, ValueClass }
+import ./rulebook { Backing, Finding, Posting, Standing }
+
+part proofs/stock
 
 // A count, with how things stood at the moment of counting.
 pub data Count {
@@ -126,6 +129,38 @@ pub spec fn Stock.is_approved_by(self, managers: [Appointment]) -> Bool {
   }
 }
 
+// The stock in the rulebook's terms.
+pub spec fn Stock.standing(self) -> Standing {
+  Standing {
+    book: @book,
+    postings: @adjustments.map(each => each.posting()),
+    accepted: @last_accepted.map(count => count.finding()),
+    waiting: @open.map(count => count.finding()),
+    refused: @refused.map(each => (each.at, each.decision, each.refusal)),
+    small_total: @small_total,
+    is_escalated: @is_escalated,
+    needs_new_count: @has_rejection,
+    strikes: @strikes,
+    strikes_changed: @strikes_changed,
+  }
+}
+
+pub spec fn Count.finding(self) -> Finding {
+  Finding { at: @at, counter: @counter, units: @units, book: @book }
+}
+
+pub spec fn Adjustment.posting(self) -> Posting {
+  Posting { at: @at, finding: @count.finding(), backing: @basis.backing() }
+}
+
+spec fn Basis.backing(self) -> Backing {
+  match self {
+    :small => :small
+    :agreed(first) => :agreed(first.finding())
+    :approved(manager) => :approved(manager)
+  }
+}
+
 // The events may come in any order. The book starts at 0. `managers` are this store's.
 pub fn replay(class: ValueClass, managers: [Appointment], events: [Event]) -> Stock {
   claim result.is_approved_by(managers)
@@ -135,11 +170,16 @@ pub fn replay(class: ValueClass, managers: [Appointment], events: [Event]) -> St
   claim result.moved == events.sum(history.moved)
   claim result.sold == events.sum(history.sold)
 
+  // Every count and decision is applied once, in order, with the effect that the rulebook gives it.
+  claim result.standing() == rulebook.standing(class, managers, events)
+
   ordered = in_order(events)
   var stock = Stock { class }
   for done, event in ordered {
     invariant stock.moved == ordered[..done].sum(history.moved)
     invariant stock.sold == ordered[..done].sum(history.sold)
+    invariant stock.class == class
+    invariant stock.standing() == rulebook.after_each(class, managers, ordered[..done])
 
     stock.apply(event, managers)
   }
@@ -150,6 +190,7 @@ pub fn replay(class: ValueClass, managers: [Appointment], events: [Event]) -> St
 fn Stock.apply(edit self, event: Event, managers: [Appointment]) {
   claim if (old self).is_approved_by(managers) { @is_approved_by(managers) }
   claim @class == old @class
+  claim @standing() == (old self).standing().after(@class, managers, event)
 
   // A movement changes the book by its units, and nothing else changes what has moved.
   claim match event.kind {
@@ -194,6 +235,9 @@ fn Stock.move(edit self, movement: Movement, units: Units) {
 }
 
 fn Stock.count(edit self, at: Moment, counter: Person, units: Units) {
+  claim @standing()
+    == (old self).standing().after_count(@class, Finding { at, counter, units, book: old @book })
+
   // Either the count is accepted and the book matches the shelf, or it waits and the book stays.
   claim @book == if @open.is_empty() { units } else { old @book }
   claim @moved == old @moved
@@ -251,12 +295,20 @@ fn Stock.hold(edit self, count: Count) {
   proved require @book - count.book == @moved - count.moved
   proved require @is_not_before(count)
 
+  claim @standing() == (old self).standing().holding(count.finding())
+
+  proof findings_of_others(@open, count.counter)
   @open.retain(earlier => not earlier.counter.is_same(count.counter))
   @open.push(count)
 }
 
 // Returns why the counts are enough to accept this one, or none if they aren't.
 fn Stock.basis_for(self, count: Count) -> Basis? {
+  proved require count.book == @book and count.moved == @moved
+
+  spec ruled = @standing().backing_for(@class, count.finding())
+  claim if result is some(basis) { ruled == basis.backing() } else { ruled is none }
+
   match_found = @open.first_where(earlier => count.confirms(earlier))
   if count.difference().abs() > @class.tolerance { return :agreed(try match_found) }
 
@@ -268,6 +320,10 @@ fn Stock.basis_for(self, count: Count) -> Basis? {
 }
 
 fn Stock.decide(edit self, at: Moment, decision: Decision, managers: [Appointment]) {
+  spec ruled = (old self).standing().after_decision(old @class, managers, at, decision)
+  claim if succeeds { @standing() == ruled }
+  claim if fails why { @standing().refusing(at, decision, why) == ruled }
+
   claim if fails { identical(self, old self) }
   claim if succeeds and decision.verdict is :reject { @book == old @book }
 
@@ -317,6 +373,8 @@ fn Stock.accept(edit self, at: Moment, count: Count, basis: Basis) {
   proved require if basis is :agreed(_) { small_units(adjustment, @class.tolerance) == 0 }
   proved require @small_total + small_units(adjustment, @class.tolerance) <= @class.small_limit
   proved require @is_not_before(count)
+
+  claim @standing() == (old self).standing().accepting(@class, adjustment.posting())
 
   units = count.difference()
   @update_strikes(count)
