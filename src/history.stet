@@ -7,7 +7,7 @@ pub spec fn comes_before(first: Event, second: Event) -> Bool {
   first.at < second.at or (first.at == second.at and turn(first.kind) < turn(second.kind))
 }
 
-spec fn turn(kind: Kind) -> Int {
+pub spec fn turn(kind: Kind) -> Int {
   match kind {
     :movement(_, _) => 1
     :failed_pick(_) => 2
@@ -43,3 +43,10 @@ pub spec fn moved(record: Event) -> Int {
 pub spec fn sold(record: Event) -> Int {
   if record.kind is :movement(:sale, units) { units } else { 0 }
 }
+
+// Adds up the records that are dated no later than `at`.
+pub spec fn total_by(records: [Event], at: Moment, amount: fn(Event) -> Int) -> Int {
+  records.sum(record => if record.at <= at { amount(record) } else { 0 })
+}
+
+pub spec fn moved_by(records: [Event], at: Moment) -> Int { total_by(records, at, moved) }

@@ -1,0 +1,51 @@
+// The rules that must always hold, stated of a whole history and by the dates on its records.
+// They're proved of the rulebook, which `stock.replay` is proved to follow, so they would catch a
+// mistake that was made in both.
+import ./events { Event }
+import ./history { moved_by }
+import ./people { Appointment }
+import ./policy { ValueClass }
+import ./rulebook { Finding, Posting, Standing }
+
+part proofs/laws
+
+pub proof fn book_is_as_of_the_count(class: ValueClass, managers: [Appointment], records: [Event]) {
+  spec standing = rulebook.standing(class, managers, records)
+
+  // Each adjustment, and each waiting count, is measured against the book at the moment of
+  // counting.
+  claim every place, posting in standing.postings {
+    is_measured(posting.finding, records, standing.postings[..place])
+      and posting.finding.at <= posting.at
+  }
+
+  claim every found in standing.waiting { is_measured(found, records, standing.postings) }
+
+  // No sale or delivery is lost, and no difference is adjusted twice.
+  claim standing.book == records.sum(history.moved) + adjusted(standing.postings)
+  claim if standing.accepted is some(last) {
+    is_recorded(last, records)
+      and standing.book == last.units + records.sum(history.moved) - moved_by(records, last.at)
+  }
+
+  books_hold(class, managers, records, records.size)
+}
+
+// The count is on record. Its book is every movement up to its moment, plus the earlier
+// adjustments, which were all accepted by then.
+pub spec fn is_measured(found: Finding, records: [Event], earlier: [Posting]) -> Bool {
+  is_recorded(found, records)
+    and found.book == moved_by(records, found.at) + adjusted(earlier)
+    and every posting in earlier { posting.at <= found.at }
+}
+
+pub spec fn is_recorded(found: Finding, records: [Event]) -> Bool {
+  any record in records {
+    record.at == found.at
+      and record.kind is :count(counter, units)
+      and counter == found.counter
+      and units == found.units
+  }
+}
+
+pub spec fn adjusted(postings: [Posting]) -> Int { postings.sum(each => each.finding.difference()) }
