@@ -3,7 +3,7 @@
 // mistake that was made in both.
 import ./events { Event }
 import ./history { moved_by }
-import ./people { Appointment }
+import ./people { Appointment, Person }
 import ./policy { ValueClass }
 import ./rulebook { Finding, Posting, Standing }
 
@@ -49,3 +49,49 @@ pub spec fn is_recorded(found: Finding, records: [Event]) -> Bool {
 }
 
 pub spec fn adjusted(postings: [Posting]) -> Int { postings.sum(each => each.finding.difference()) }
+
+// A large difference is accepted only on the strength of a second record.
+pub proof fn adjustments_are_backed(class: ValueClass, managers: [Appointment], records: [Event]) {
+  claim every posting in rulebook.standing(class, managers, records).postings {
+    is_backed(posting, class, managers, records)
+  }
+
+  backing_holds(class, managers, records, records.size)
+}
+
+pub spec fn is_backed(
+  posting: Posting,
+  class: ValueClass,
+  managers: [Appointment],
+  records: [Event],
+) -> Bool {
+  found = posting.finding
+  match posting.backing {
+    :small => -class.tolerance <= found.difference() <= class.tolerance
+    :agreed(first) => is_recorded(first, records)
+      and not first.counter.is_same(found.counter)
+      and found.units - first.units == moved_by(records, found.at) - moved_by(records, first.at)
+    :approved(manager) => any record in records {
+      record.at == posting.at
+        and record.kind is :decision(decision)
+        and decision.manager == manager
+        and decision.verdict is :approve
+        and decision.difference == found.difference()
+        and is_ruling_on(record, found.counter, found.at, managers)
+    }
+  }
+}
+
+// The record is a decision on this count, by someone else who was a manager at the time.
+pub spec fn is_ruling_on(
+  record: Event,
+  counter: Person,
+  counted_at: Moment,
+  managers: [Appointment],
+) -> Bool {
+  record.kind is :decision(decision)
+    and decision.counted_at == counted_at
+    and decision.counted_by.is_same(counter)
+    and not decision.manager.is_same(counter)
+    and people.is_manager(decision.manager, record.at, managers)
+}

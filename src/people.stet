@@ -27,6 +27,12 @@ pub fn Person.is_same(self, other: Person) -> Bool { @key == other.key }
 pub data Appointment { manager: Person, from: Moment? = none, until: Moment? = none }
 
 pub fn is_manager(person: Person, at: Moment, appointments: [Appointment]) -> Bool {
+  claim result == any term in appointments {
+    term.manager.is_same(person)
+      and (if term.from is some(start) { start <= at })
+      and (if term.until is some(end) { at < end })
+  }
+
   appointments.any(term => term.manager.is_same(person) and term.covers(at))
 }
 

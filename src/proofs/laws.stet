@@ -96,3 +96,40 @@ proof fn books_hold(class: ValueClass, managers: [Appointment], records: [Event]
     record_keeps_books(class, managers, records, done - 1, before)
   }
 }
+
+proof fn record_keeps_backing(
+  class: ValueClass,
+  managers: [Appointment],
+  records: [Event],
+  done: Int,
+  before: Standing,
+) {
+  spec ordered = history.ordered(records)
+
+  require 0 <= done < ordered.size, has_right_books(before, records, done)
+  require every posting in before.postings { is_backed(posting, class, managers, records) }
+
+  claim every posting in before.after(class, managers, ordered[done]).postings {
+    is_backed(posting, class, managers, records)
+  }
+
+  prove records.has(ordered[done])
+  if ordered[done].kind is :count(_, _) { total_so_far(records, done, history.moved) }
+}
+
+proof fn backing_holds(class: ValueClass, managers: [Appointment], records: [Event], done: Int) {
+  spec ordered = history.ordered(records)
+
+  require 0 <= done <= ordered.size
+
+  claim every posting in rulebook.after_each(class, managers, ordered[..done]).postings {
+    is_backed(posting, class, managers, records)
+  }
+
+  if done > 0 {
+    books_hold(class, managers, records, done - 1)
+    backing_holds(class, managers, records, done - 1)
+    before = rulebook.after_each(class, managers, ordered[..done - 1])
+    record_keeps_backing(class, managers, records, done - 1, before)
+  }
+}
