@@ -49,4 +49,8 @@ pub spec fn total_by(records: [Event], at: Moment, amount: fn(Event) -> Int) -> 
   records.sum(record => if record.at <= at { amount(record) } else { 0 })
 }
 
+pub spec fn total_since(records: [Event], at: Moment, amount: fn(Event) -> Int) -> Int {
+  records.sum(record => if record.at > at { amount(record) } else { 0 })
+}
+
 pub spec fn moved_by(records: [Event], at: Moment) -> Int { total_by(records, at, moved) }

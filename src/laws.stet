@@ -3,9 +3,11 @@
 // mistake that was made in both.
 import ./events { Event }
 import ./history { moved_by }
+import ./outlook
 import ./people { Appointment, Person }
 import ./policy { ValueClass }
 import ./rulebook { Finding, Posting, Standing }
+import ./stock { Stock }
 
 part proofs/laws
 
@@ -94,4 +96,69 @@ pub spec fn is_ruling_on(
     and decision.counted_by.is_same(counter)
     and not decision.manager.is_same(counter)
     and people.is_manager(decision.manager, record.at, managers)
+}
+
+// The sales and failed picks since the last accepted count are those dated after it, however much
+// later it was accepted.
+pub proof fn tallies_match_the_records(
+  class: ValueClass,
+  managers: [Appointment],
+  records: [Event],
+) {
+  spec standing = rulebook.standing(class, managers, records)
+  claim if standing.accepted is some(last) {
+    standing.sold - last.sold == history.total_since(records, last.at, history.sold)
+      and standing.failed_picks - last.failed_picks
+        == failed_picks_since(last.at, records, standing.postings)
+  }
+
+  tallies_hold(class, managers, records, records.size)
+  if standing.accepted is some(last) {
+    total_splits(records, last.at, history.sold)
+    picks_split(last.at, records, standing.postings)
+  }
+}
+
+pub spec fn failed_picks_since(at: Moment, records: [Event], postings: [Posting]) -> Int {
+  history.total_since(records, at, record => failed_pick(record, records, postings))
+}
+
+// This is 1 for a pick that failed although the book had enough at that moment, and otherwise 0.
+pub spec fn failed_pick(record: Event, records: [Event], postings: [Posting]) -> Int {
+  :failed_pick(wanted) = record.kind else return 0
+  book = moved_by(records, record.at) + adjusted(postings.filter(each => each.at < record.at))
+  if wanted <= book { 1 } else { 0 }
+}
+
+// What a planner would call a figure in doubt, going by its records alone.
+pub spec fn is_in_doubt(
+  class: ValueClass,
+  managers: [Appointment],
+  records: [Event],
+  now: Moment,
+) -> Bool {
+  standing = rulebook.standing(class, managers, records)
+  last = standing.accepted else return true
+  not standing.waiting.is_empty()
+    or standing.needs_new_count
+    or last.units + history.total_since(records, last.at, history.moved) < 0
+    or failed_picks_since(last.at, records, standing.postings) >= class.pick_limit
+    or history.total_since(records, last.at, history.sold) >= class.sales_limit
+    or (now - last.at).micros() >= rulebook.interval_days(class, standing.strikes) * 24h.micros()
+}
+
+// The stock's own tallies and marks, which `outlook.assess` reads, give that same answer.
+pub proof fn doubt_follows_the_records(
+  stock: Stock,
+  managers: [Appointment],
+  records: [Event],
+  now: Moment,
+) {
+  require stock.standing() == rulebook.standing(stock.class, managers, records)
+
+  claim outlook.is_in_doubt(stock, now) == is_in_doubt(stock.class, managers, records, now)
+
+  book_is_as_of_the_count(stock.class, managers, records)
+  tallies_match_the_records(stock.class, managers, records)
+  if stock.last_accepted is some(last) { total_splits(records, last.at, history.moved) }
 }

@@ -1,5 +1,6 @@
 // What the planners supply: tolerances and counting intervals, by the value of an item.
 import csv { Csv }
+import ./rulebook
 
 pub type Money = Decimal(2)
 pub type UnitValue = Money where 0 <= it
@@ -25,6 +26,7 @@ pub data ValueClass is Csv {
 // A strike is a count that found the book wrong. One may be bad luck, and each further one halves
 // the interval.
 pub fn ValueClass.interval(self, strikes: Size) -> Days {
+  claim result == rulebook.interval_days(self, strikes)
   claim @shortest_days <= result <= @interval_days
   claim if strikes <= 1 { result == @interval_days }
   claim if strikes >= 2 { result < @interval_days or result == @shortest_days }

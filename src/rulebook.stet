@@ -6,8 +6,15 @@ import ./people { Appointment, Person }
 import ./policy { ValueClass }
 import ./stock { Refusal }
 
-// A count, and the book when it was taken.
-pub spec data Finding { at: Moment, counter: Person, units: Int, book: Int }
+// A count, and how things stood when it was taken.
+pub spec data Finding {
+  at: Moment,
+  counter: Person,
+  units: Int,
+  book: Int,
+  sold: Int,
+  failed_picks: Int,
+}
 
 pub spec fn Finding.difference(self) -> Int { @units - @book }
 
@@ -16,6 +23,8 @@ pub spec data Posting { at: Moment, finding: Finding, backing: Backing }
 
 pub spec data Standing {
   book: Int = 0,
+  sold: Int = 0,
+  failed_picks: Int = 0,
   postings: List<Posting> = [],
   accepted: Finding? = none,
   waiting: List<Finding> = [],
@@ -45,11 +54,20 @@ pub spec fn Standing.after(
 ) -> Standing {
   at = record.at
   match record.kind {
-    :movement(_, _) => Standing { ..self, book: @book + history.moved(record) }
-    :failed_pick(_) => self
-    :count(counter, units) => @after_count(class, Finding { at, counter, units, book: @book })
+    :movement(_, _) => Standing {
+      ..self,
+      book: @book + history.moved(record),
+      sold: @sold + history.sold(record),
+    }
+    :failed_pick(wanted) if wanted > @book => self
+    :failed_pick(_) => Standing { ..self, failed_picks: @failed_picks + 1 }
+    :count(counter, units) => @after_count(class, @finding(at, counter, units))
     :decision(decision) => @after_decision(class, managers, at, decision)
   }
+}
+
+pub spec fn Standing.finding(self, at: Moment, counter: Person, units: Int) -> Finding {
+  Finding { at, counter, units, book: @book, sold: @sold, failed_picks: @failed_picks }
 }
 
 pub spec fn Standing.after_count(self, class: ValueClass, found: Finding) -> Standing {
@@ -91,10 +109,13 @@ pub spec fn Standing.accepting(self, class: ValueClass, posting: Posting) -> Sta
   is_forgiven = @strikes > 0 and found.at - @strikes_changed >= class.shortest_days * 24h
   added = if posting.backing is :small { found.size() } else { 0 }
   Standing {
+    ..self,
     book: @book + found.difference(),
     postings: if is_wrong { @postings + [posting] } else { @postings },
     accepted: found,
-    refused: @refused,
+    waiting: [],
+    is_escalated: false,
+    needs_new_count: false,
     small_total: if @is_escalated { 0 } else { @small_total + added },
     strikes: @strikes + if is_wrong { 1 } else if is_forgiven { -1 } else { 0 },
     strikes_changed: if is_wrong or is_forgiven { found.at } else { @strikes_changed },
@@ -139,4 +160,10 @@ pub spec fn Standing.after_decision(
 
 pub spec fn Standing.refusing(self, at: Moment, decision: Decision, why: Refusal) -> Standing {
   Standing { ..self, refused: @refused + [(at, decision, why)] }
+}
+
+// Each strike after the first halves the interval, down to the shortest.
+pub spec fn interval_days(class: ValueClass, strikes: Int) -> Int {
+  if strikes <= 1 { return class.interval_days }
+  max(interval_days(class, strikes - 1) / 2, class.shortest_days)
 }

@@ -133,6 +133,8 @@ pub spec fn Stock.is_approved_by(self, managers: [Appointment]) -> Bool {
 pub spec fn Stock.standing(self) -> Standing {
   Standing {
     book: @book,
+    sold: @sold,
+    failed_picks: @failed_picks,
     postings: @adjustments.map(each => each.posting()),
     accepted: @last_accepted.map(count => count.finding()),
     waiting: @open.map(count => count.finding()),
@@ -146,7 +148,14 @@ pub spec fn Stock.standing(self) -> Standing {
 }
 
 pub spec fn Count.finding(self) -> Finding {
-  Finding { at: @at, counter: @counter, units: @units, book: @book }
+  Finding {
+    at: @at,
+    counter: @counter,
+    units: @units,
+    book: @book,
+    sold: @sold,
+    failed_picks: @failed_picks,
+  }
 }
 
 pub spec fn Adjustment.posting(self) -> Posting {
@@ -235,8 +244,8 @@ fn Stock.move(edit self, movement: Movement, units: Units) {
 }
 
 fn Stock.count(edit self, at: Moment, counter: Person, units: Units) {
-  claim @standing()
-    == (old self).standing().after_count(@class, Finding { at, counter, units, book: old @book })
+  spec before = (old self).standing()
+  claim @standing() == before.after_count(@class, before.finding(at, counter, units))
 
   // Either the count is accepted and the book matches the shelf, or it waits and the book stays.
   claim @book == if @open.is_empty() { units } else { old @book }
