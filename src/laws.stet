@@ -162,3 +162,43 @@ pub proof fn doubt_follows_the_records(
   tallies_match_the_records(stock.class, managers, records)
   if stock.last_accepted is some(last) { total_splits(records, last.at, history.moved) }
 }
+
+// No count is buried. Once a figure is settled, each count after the accepted one either agrees
+// with it or has been set aside.
+pub proof fn no_later_count_is_buried(
+  class: ValueClass,
+  managers: [Appointment],
+  records: [Event],
+) {
+  spec standing = rulebook.standing(class, managers, records)
+  claim if standing.accepted is some(last)
+      and standing.waiting.is_empty()
+      and not standing.needs_new_count {
+    every record in records {
+      if record.at > last.at and record.kind is :count(_, _) {
+        bears_out(record, last, records) or is_set_aside(record, managers, records)
+      }
+    }
+  }
+
+  later_counts_hold(class, managers, records, records.size)
+}
+
+pub spec fn bears_out(record: Event, found: Finding, records: [Event]) -> Bool {
+  record.kind is :count(_, units)
+    and units - found.units == moved_by(records, record.at) - moved_by(records, found.at)
+}
+
+// A manager rejected this count, or the same person counted again.
+pub spec fn is_set_aside(record: Event, managers: [Appointment], records: [Event]) -> Bool {
+  :count(counter, units) = record.kind else return false
+  any other in records {
+    match other.kind {
+      :decision(decision) =>
+        decision.verdict is :reject and is_ruling_on(other, counter, record.at, managers)
+      :count(again, found) => again.is_same(counter)
+        and (other.at > record.at or (other.at == record.at and found != units))
+      else => false
+    }
+  }
+}

@@ -292,3 +292,172 @@ proof fn tallies_hold(class: ValueClass, managers: [Appointment], records: [Even
     record_keeps_tallies(class, managers, records, done - 1, before)
   }
 }
+
+spec fn is_waiting(record: Event, waiting: [Finding]) -> Bool {
+  record.kind is :count(counter, units) and any found in waiting {
+    found.at == record.at and found.counter.is_same(counter) and found.units == units
+  }
+}
+
+spec fn is_accounted_for(
+  record: Event,
+  waiting: [Finding],
+  managers: [Appointment],
+  records: [Event],
+) -> Bool {
+  record.kind is not :count(_, _)
+    or is_waiting(record, waiting)
+    or is_set_aside(record, managers, records)
+}
+
+// The count is no later than any that's waiting, and doesn't tell against the accepted one.
+spec fn can_be_forgotten(record: Event, standing: Standing, records: [Event]) -> Bool {
+  every found in standing.waiting { record.at <= found.at }
+    and if standing.accepted is some(last) {
+      record.at <= last.at or standing.needs_new_count or bears_out(record, last, records)
+    }
+}
+
+spec fn keeps_later_counts(
+  standing: Standing,
+  managers: [Appointment],
+  records: [Event],
+  earlier: [Event],
+) -> Bool {
+  waiting = standing.waiting
+  every second in 0..waiting.size {
+    every first in 0..second { waiting[first].at <= waiting[second].at }
+  }
+    and every record in earlier {
+      is_accounted_for(record, waiting, managers, records)
+        or can_be_forgotten(record, standing, records)
+    }
+}
+
+proof fn holding_keeps_later_counts(
+  before: Standing,
+  managers: [Appointment],
+  records: [Event],
+  earlier: [Event],
+  record: Event,
+  found: Finding,
+) {
+  require keeps_later_counts(before, managers, records, earlier), records.has(record)
+  require record.at == found.at
+    and record.kind is :count(counter, units)
+    and counter == found.counter
+    and units == found.units
+  require every each in earlier { each.at <= record.at }
+  require every each in before.waiting { each.at <= record.at }
+
+  claim keeps_later_counts(before.holding(found), managers, records, earlier + [record])
+
+  waiting = before.holding(found).waiting
+  prove waiting.has(found)
+  prove is_waiting(record, waiting)
+  prove every each in before.waiting { each.counter.is_same(found.counter) or waiting.has(each) }
+  prove every each in earlier {
+    if is_waiting(each, before.waiting) { is_accounted_for(each, waiting, managers, records) }
+  }
+}
+
+proof fn decision_keeps_later_counts(
+  class: ValueClass,
+  managers: [Appointment],
+  records: [Event],
+  earlier: [Event],
+  before: Standing,
+  record: Event,
+) {
+  require keeps_later_counts(before, managers, records, earlier), records.has(record)
+  require record.kind is :decision(_)
+  require every found in before.waiting { is_measured(found, records, before.postings) }
+
+  claim keeps_later_counts(before.after(class, managers, record), managers, records, earlier)
+
+  after = before.after(class, managers, record)
+  if record.kind is :decision(decision) and decision.verdict is :reject {
+    prove every each in before.waiting {
+      after.waiting.has(each) or is_ruling_on(record, each.counter, each.at, managers)
+    }
+
+    prove every each in earlier {
+      if is_waiting(each, before.waiting) {
+        is_accounted_for(each, after.waiting, managers, records)
+      }
+    }
+  } else if after.waiting != before.waiting
+      and not after.needs_new_count
+      and after.accepted is some(last) {
+    prove before.waiting.has(last)
+    prove every each in before.waiting {
+      each.at <= last.at or each.difference() == last.difference()
+    }
+
+    prove every each in earlier {
+      if is_waiting(each, before.waiting) { each.at <= last.at or bears_out(each, last, records) }
+    }
+  }
+}
+
+proof fn record_keeps_later_counts(
+  class: ValueClass,
+  managers: [Appointment],
+  records: [Event],
+  done: Int,
+  before: Standing,
+) {
+  spec ordered = history.ordered(records)
+
+  require 0 <= done < ordered.size, has_right_books(before, records, done)
+  require keeps_later_counts(before, managers, records, ordered[..done])
+
+  claim keeps_later_counts(
+    before.after(class, managers, ordered[done]),
+    managers,
+    records,
+    ordered[..done + 1],
+  )
+
+  record = ordered[done]
+  prove records.has(record) and ordered[..done + 1] == ordered[..done] + [record]
+  prove every each in ordered[..done] { each.at <= record.at }
+  match record.kind {
+    :count(counter, units) => holding_keeps_later_counts(
+      before,
+      managers,
+      records,
+      ordered[..done],
+      record,
+      before.finding(record.at, counter, units),
+    )
+    :decision(_) =>
+      decision_keeps_later_counts(class, managers, records, ordered[..done], before, record)
+    else => {}
+  }
+}
+
+proof fn later_counts_hold(
+  class: ValueClass,
+  managers: [Appointment],
+  records: [Event],
+  done: Int,
+) {
+  spec ordered = history.ordered(records)
+
+  require 0 <= done <= ordered.size
+
+  claim keeps_later_counts(
+    rulebook.after_each(class, managers, ordered[..done]),
+    managers,
+    records,
+    ordered[..done],
+  )
+
+  if done > 0 {
+    books_hold(class, managers, records, done - 1)
+    later_counts_hold(class, managers, records, done - 1)
+    before = rulebook.after_each(class, managers, ordered[..done - 1])
+    record_keeps_later_counts(class, managers, records, done - 1, before)
+  }
+}
