@@ -68,12 +68,15 @@ pub fn Policy.new(take classes: List<ValueClass>) -> Policy {
   Policy { classes }
 }
 
-// Returns the highest class that the value reaches.
-pub fn Policy.class_of(self, value: UnitValue) -> ValueClass {
-  claim @classes.has(result) and result.min_value <= value
-  claim every class in @classes {
-    class.min_value <= result.min_value or class.min_value > value
+// Whether this is the highest class that the value reaches.
+pub spec fn Policy.is_class_of(self, value: UnitValue, chosen: ValueClass) -> Bool {
+  @classes.has(chosen) and chosen.min_value <= value and every class in @classes {
+    class.min_value <= chosen.min_value or class.min_value > value
   }
+}
+
+pub fn Policy.class_of(self, value: UnitValue) -> ValueClass {
+  claim @is_class_of(value, result)
 
   reached = @classes.filter(class => class.min_value <= value)
   reached.max_by(class => class.min_value) else panic("every policy has a class from 0")
