@@ -50,6 +50,7 @@ Managers:
 
 Lists:
 - A figure that's waiting for a manager isn't on the count list.
+- The count list has all that's already due, even if a caller asks it to look a negative time ahead.
 - Each store's count list goes by reason (`recount`, `rejected`, `negative_book`, `failed_picks`,
   `never_counted`, `sales`, `interval`), then by the earliest due, then by the highest unit value.
 - Times are printed in UTC, and a day is 24 hours.

@@ -106,12 +106,13 @@ pub data CountRow is Csv {
   not_by: Person?,
 }
 
-// What's due within `ahead` of the review. Each store's rows go by reason, then by the earliest
-// due, and then by the highest value.
+// What's due already or within `ahead` of the review. Each store's rows go by reason, then by the
+// earliest due, and then by the highest value.
 pub fn counts(review: Review, ahead: Duration) -> List<CountRow> {
+  horizon = review.now + max(ahead, 0s)
   var due_soon = List<(read Figure, CountReason, Moment)>()
   for figure in review.figures {
-    if figure.outlook.next is :count(reason, due) and due <= review.now + ahead {
+    if figure.outlook.next is :count(reason, due) and due <= horizon {
       due_soon.push((figure, reason, due))
     }
   }

@@ -77,3 +77,8 @@ test "the README's example" {
   records.record("York", "soap", Event { at: counted, kind: :count(ann, 40) })
   expect counts(records.review(), 24h).map(row => (row.reason, row.not_by)) == [(:recount, ann)]
 }
+
+test "a horizon that has already passed doesn't hide what's due" {
+  review = review_at(9, [("a", 1, [count("Ann", 40)])])
+  expect counts(review, -1h).map(row => row.item) == ["a"]
+}
