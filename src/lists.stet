@@ -5,6 +5,7 @@ import ./journal { Figure, Review }
 import ./outlook { CountReason, Escalation, Percent }
 import ./people { Person }
 import ./policy { Money }
+import ./stock { Adjustment, Count }
 
 pub data ValueTooLarge { store: Text, item: Text }
 
@@ -14,7 +15,14 @@ ValueTooLarge is Shown {
   }
 }
 
+pub spec fn is_too_large(figure: Figure, units: Int) -> Bool {
+  not (Int.min_value() <= figure.unit_value.units * units <= Int.max_value())
+}
+
 fn value_of(figure: Figure, units: Int) -> Money {
+  claim fails == is_too_large(figure, units)
+  claim if succeeds { result.units == figure.unit_value.units * units }
+
   Money(figure.unit_value).mul_div(units, 1, :down)
     else fail ValueTooLarge { store: figure.store, item: figure.item }
 }
@@ -33,11 +41,52 @@ pub data AdjustmentRow is Csv {
   accepted_at: Timestamp,
 }
 
+pub spec fn AdjustmentRow.shows(self, figure: Figure, adjustment: Adjustment) -> Bool {
+  count = adjustment.count
+  figure.is_of(@store, @item)
+    and @counted_at == Timestamp.of(count.at)
+    and @counted_by == count.counter
+    and @counted == count.units
+    and @book == count.book
+    and @adjustment == @counted - @book
+    and @value.units == figure.unit_value.units * @adjustment
+    and @accepted_at == Timestamp.of(adjustment.at)
+    and match adjustment.basis {
+      :small => @basis == "small" and @backed_by is none
+      :agreed(first) => @basis == "agreed" and @backed_by == first.counter
+      :approved(manager) => @basis == "approved" and @backed_by == manager
+    }
+}
+
+pub spec fn all_adjustments(figures: [Figure]) -> [(Figure, Adjustment)] {
+  figures.flat_map(figure => figure.stock.adjustments.map(adjustment => (figure, adjustment)))
+}
+
+// There's one row for each, in the same order.
+pub spec fn show_adjustments(rows: [AdjustmentRow], made: [(Figure, Adjustment)]) -> Bool {
+  rows.size == made.size and every place, row in rows { row.shows(made[place].0, made[place].1) }
+}
+
 // Every accepted adjustment, with each figure's oldest first.
 pub fn adjustments(review: Review) -> List<AdjustmentRow> {
+  claim if succeeds { show_adjustments(result, all_adjustments(review.figures)) }
+  claim if fails {
+    any figure in review.figures {
+      figure.stock.adjustments.any(each => is_too_large(figure, each.units))
+    }
+  }
+
   var rows = List<AdjustmentRow>()
-  for figure in review.figures {
-    for adjustment in figure.stock.adjustments {
+  for done, figure in review.figures {
+    invariant show_adjustments(rows, all_adjustments(review.figures[..done]))
+
+    for shown, adjustment in figure.stock.adjustments {
+      invariant show_adjustments(
+        rows,
+        all_adjustments(review.figures[..done])
+          + figure.stock.adjustments[..shown].map(each => (figure, each)),
+      )
+
       (basis, backed_by): (Str, Person?) = match adjustment.basis {
         :small => ("small", none)
         :agreed(first) => ("agreed", first.counter)
@@ -75,12 +124,49 @@ pub data ApprovalRow is Csv {
   small_total: Int,
 }
 
+pub spec fn ApprovalRow.shows(self, figure: Figure, count: Count) -> Bool {
+  figure.is_of(@store, @item)
+    and @counted_at == Timestamp.of(count.at)
+    and @counted_by == count.counter
+    and @difference == count.units - count.book
+    and @value.units == figure.unit_value.units * @difference
+    and figure.outlook.next == :ask_manager(@reason)
+    and @small_total == figure.stock.small_total
+}
+
+pub spec fn all_escalated(figures: [Figure]) -> [(Figure, Count)] {
+  figures.flat_map(figure => if figure.outlook.next is :ask_manager(_) {
+    figure.stock.open.map(count => (figure, count))
+  } else {
+    []
+  })
+}
+
+pub spec fn show_approvals(rows: [ApprovalRow], asked: [(Figure, Count)]) -> Bool {
+  rows.size == asked.size and every place, row in rows { row.shows(asked[place].0, asked[place].1) }
+}
+
 // Each count that a manager has to decide on. Approving one settles the others of its figure.
 pub fn approvals(review: Review) -> List<ApprovalRow> {
+  claim if succeeds { show_approvals(result, all_escalated(review.figures)) }
+  claim if fails {
+    any figure in review.figures {
+      figure.stock.open.any(each => is_too_large(figure, each.units - each.book))
+    }
+  }
+
   var rows = List<ApprovalRow>()
-  for figure in review.figures {
+  for done, figure in review.figures {
+    invariant show_approvals(rows, all_escalated(review.figures[..done]))
+
     :ask_manager(reason) = figure.outlook.next else continue
-    for count in figure.stock.open {
+    for shown, count in figure.stock.open {
+      invariant show_approvals(
+        rows,
+        all_escalated(review.figures[..done])
+          + figure.stock.open[..shown].map(each => (figure, each)),
+      )
+
       rows.push(ApprovalRow {
         store: figure.store,
         item: figure.item,
@@ -106,12 +192,43 @@ pub data CountRow is Csv {
   not_by: Person?,
 }
 
+pub spec fn CountRow.shows(self, figure: Figure) -> Bool {
+  figure.is_of(@store, @item)
+    and figure.outlook.next is :count(reason, due)
+    and @reason == reason
+    and @due == Timestamp.of(due)
+    and if figure.stock.open is [first, ..] { @not_by == first.counter } else { @not_by is none }
+}
+
+pub spec fn needs_count(figure: Figure, now: Moment, ahead: Duration) -> Bool {
+  figure.outlook.next is :count(_, due) and (due <= now or due - now <= ahead)
+}
+
 // What's due already or within `ahead` of the review. Each store's rows go by reason, then by the
 // earliest due, and then by the highest value.
 pub fn counts(review: Review, ahead: Duration) -> List<CountRow> {
+  claim result.size == review.figures.count(figure => needs_count(figure, review.now, ahead))
+  claim every figure in review.figures {
+    if needs_count(figure, review.now, ahead) { result.any(row => row.shows(figure)) }
+  }
+
+  claim every row in result {
+    review.figures.any(figure => needs_count(figure, review.now, ahead) and row.shows(figure))
+  }
+
   horizon = review.now + max(ahead, 0s)
   var due_soon = List<(read Figure, CountReason, Moment)>()
-  for figure in review.figures {
+  for done, figure in review.figures {
+    invariant every entry in due_soon {
+      review.figures.has(entry.0)
+        and needs_count(entry.0, review.now, ahead)
+        and entry.0.outlook.next == :count(entry.1, entry.2)
+    }
+
+    invariant every each in review.figures[..done] {
+      if needs_count(each, review.now, ahead) { due_soon.any(entry => entry.0 == each) }
+    }
+
     if figure.outlook.next is :count(reason, due) and due <= horizon {
       due_soon.push((figure, reason, due))
     }
@@ -145,6 +262,14 @@ pub data ConfidenceRow is Csv {
 
 // Every figure, with how far it can be trusted and why.
 pub fn confidence(review: Review) -> List<ConfidenceRow> {
+  claim result.size == review.figures.size
+  claim every place, figure in review.figures {
+    row = result[place]
+    figure.is_of(row.store, row.item)
+      and row.book == figure.stock.book
+      and row.confidence == figure.outlook.confidence
+  }
+
   review.figures.map(figure => ConfidenceRow {
     store: figure.store,
     item: figure.item,
