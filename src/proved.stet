@@ -1,0 +1,52 @@
+// Joins the claims of the other modules, from the records in a journal to the rows that a planner
+// reads. `Journal.review` has a figure for each item with records, and `place` is any of those.
+import ./journal { Journal }
+import ./laws
+import ./lists
+import ./rulebook
+
+pub proof fn every_adjustment_is_listed(journal: Journal, place: Size) {
+  spec review = journal.review()
+
+  require place < review.figures.size
+
+  spec figure = review.figures[place]
+  spec records = journal.records_of(figure.store, figure.item)
+  spec standing = rulebook.standing(figure.stock.class, journal.managers_of(figure.store), records)
+  claim if lists.adjustments(review) returns rows {
+    every posting in standing.postings {
+      any row in rows {
+        figure.is_of(row.store, row.item)
+          and row.counted == posting.finding.units
+          and row.book == posting.finding.book
+          and row.adjustment == row.counted - row.book
+      }
+    }
+  }
+
+  prove journal.accounts_for(figure)
+  prove every each in figure.stock.adjustments {
+    lists.all_adjustments(review.figures).has((figure, each))
+  }
+}
+
+pub proof fn every_doubt_is_listed(journal: Journal, place: Size, ahead: Duration) {
+  spec review = journal.review()
+
+  require place < review.figures.size
+
+  spec figure = review.figures[place]
+  spec records = journal.records_of(figure.store, figure.item)
+  spec is_in_doubt =
+    laws.is_in_doubt(figure.stock.class, journal.managers_of(figure.store), records, review.now)
+  claim (lists.confidence(review)[place].confidence == 0) == is_in_doubt
+  claim if is_in_doubt and lists.approvals(review) returns rows {
+    rows.any(row => figure.is_of(row.store, row.item))
+      or lists.counts(review, ahead).any(row => figure.is_of(row.store, row.item))
+  }
+
+  prove journal.accounts_for(figure)
+  if figure.outlook.next is :ask_manager(_) {
+    prove lists.all_escalated(review.figures).has((figure, figure.stock.open[0]))
+  }
+}
