@@ -10,6 +10,7 @@ import ./outlook { CountReason, Escalation }
 import ./people { Appointment }
 import ./policy { Policy, ValueClass }
 import ./samples { count, decision, hour, hourly, managers, person, sale, usual_class }
+import ./sheets
 import ./stock { Refusal }
 
 type Few = Int where 0 <= it <= 9
@@ -223,6 +224,58 @@ test "the library matches the model at each moment of a long history, in any ord
     expect_as_modeled(records[..index + 1], record.hour)
     expect_as_modeled(shuffled, record.hour)
   }
+}
+
+// The same chain as `journal_of`, read from CSV.
+fn journal_from_sheets(records: [Record], now: Int) -> Journal {
+  var classes =
+    "name,min_value,tolerance,small_limit,interval_days,shortest_days,sales_limit,pick_limit\n"
+  for class in Class.all {
+    classes.add("{class.name},{class.from},{class.tolerance},{class.limit},")
+    classes.add("{class.days},{class.shortest},{class.sales},{class.picks}\n")
+  }
+
+  var items = "item,unit_value\n"
+  for item in Item.all { items.add("{item.name},{item.value}\n") }
+
+  handover = hour(model.handover)
+  appointments = """
+    store,manager,from,until
+    bath,Meg,,
+    york,Meg,,{handover}
+    york,Raj,{handover},
+    bath,Raj,{handover},{hour(model.help_ends)}
+    """
+
+  var movements = "store,item,at,kind,units\n", picks = "store,item,at,wanted\n"
+  var counts = "store,item,at,counted_by,units\n"
+  var decisions = "store,item,at,manager,verdict,counted_by,counted_at,difference\n"
+  for record in records {
+    start = "{record.store.name},{record.item.name},{hour(record.hour)}"
+    match record.fact {
+      :moved(movement, units) => movements.add("{start},{movement.name},{units}\n")
+      :missed(wanted) => picks.add("{start},{wanted}\n")
+      :counted(by, units) => counts.add("{start},{by.name},{units}\n")
+      :answered(Answer { by, verdict, counter, counted, difference }) => decisions.add(
+        "{start},{by.name},{verdict.name},{counter.name},{hour(counted)},{difference}\n"
+      )
+    }
+  }
+
+  var journal = Journal.new(sheets.read_policy(classes), hour(now))
+  sheets.read_into(edit journal, :items, items)
+  sheets.read_into(edit journal, :managers, appointments)
+  sheets.read_into(edit journal, :movements, movements)
+  sheets.read_into(edit journal, :failed_picks, picks)
+  sheets.read_into(edit journal, :counts, counts)
+  sheets.read_into(edit journal, :decisions, decisions)
+  journal
+}
+
+test "a long history that's read from CSV matches the model" {
+  records = long_history(each(0..long_histories))
+  now = records[records.size - 1].hour
+  expect_same_lists(journal_from_sheets(records, now).review(), shelves_of(records, now), now)
 }
 
 test "the long histories reach every basis, next step and refusal, and shorten intervals" {

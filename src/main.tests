@@ -95,6 +95,39 @@ test "--days brings forward what falls due soon" with scenarios {
   })
 }
 
+test "by default, the count list looks one day ahead" with scenarios {
+  with_example(() => {
+    row = "York,drill,interval,2027-01-19T09:00:00Z,"
+    expect not run_command("counts example --at 2027-01-18T08:59:59Z").stdout.contains(row)
+    expect run_command("counts example --at 2027-01-18T09:00:00Z").stdout.contains(row)
+  })
+}
+
+test "by default, the review is as of now" with scenarios {
+  with_example(() => {
+    now = Clock.now().round_down(1s)
+    expect run_command("counts example") == run_command("counts example --at {now}")
+  })
+}
+
+test "the first five columns of an approval make a decision that's taken" with scenarios {
+  (line, settled) = each(
+    (1, "Bath,toaster,B,19,0,count:rejected"),
+    (2, "Bath,toaster,B,21,95,count:interval"),
+    (3, "York,razors,C,72,81,count:interval"),
+  )
+  with_example(() => {
+    approvals = run_command("approvals example {at}").stdout
+    copied = approvals.lines().map(row => row.split(',').list()[..5].join(","))
+    manager = if settled.starts_with("Bath") { "Raj" } else { "Meg" }
+    write_file(
+      "example/decisions.csv",
+      "{copied[0]},at,manager,verdict\n{copied[line]},2027-01-08T05:00:00Z,{manager},approve\n",
+    )
+    expect run_command("confidence example {at}").stdout.contains(settled)
+  })
+}
+
 test "records after the review are left out, and it says so" with scenarios {
   with_example(() => {
     result = run_command("refusals example --at 2027-01-07T09:30:00Z")
