@@ -156,6 +156,39 @@ test "a bad row exits with 1 and prints no list, and a missing file exits with 2
   })
 }
 
+test "bad classes or values exit with 1 and say what's wrong" with scenarios {
+  (file, right, wrong, message) = each(
+    (
+      "classes.csv",
+      "C,0,",
+      "C,1,",
+      "classes.csv: one class needs a min_value of 0, so that every item has a class",
+    ),
+    ("classes.csv", "A,100,", "A,10,", "classes.csv: two classes have a min_value of 10.00"),
+    ("items.csv", "toaster", "soap", "items.csv: item soap is listed twice, on line 7"),
+    (
+      "items.csv",
+      "24.99",
+      "90000000000000000",
+      "the value of a difference in kettle at York is too large to hold",
+    ),
+  )
+  with_example(() => {
+    text = scenarios.read_file("example/{file}") else panic("the example has this file")
+    write_file("example/{file}", text.replace(right, wrong))
+    expect run_command("adjustments example {at}")
+      == CommandResult { exit_code: 1, stderr: "stockcount: {message}\n" }
+  })
+}
+
+test "a wrong option exits with 2 and prints no list" with scenarios {
+  option = each("--days -1", "--at yesterday")
+  with_example(() => {
+    result = run_command("counts example {option}")
+    expect result.exit_code == 2 and result.stdout == ""
+  })
+}
+
 test "a damaged file gives a list or a message, and never a crash" (
   file: u8,
   position: u16,
