@@ -78,6 +78,7 @@ pub fn adjustments(review: Review) -> List<AdjustmentRow> {
 
   var rows = List<AdjustmentRow>()
   for done, figure in review.figures {
+    // The rows so far are those of the figures that are done.
     invariant show_adjustments(rows, all_adjustments(review.figures[..done]))
 
     for shown, adjustment in figure.stock.adjustments {

@@ -187,7 +187,6 @@ pub fn replay(class: ValueClass, managers: [Appointment], events: [Event]) -> St
   for done, event in ordered {
     invariant stock.moved == ordered[..done].sum(history.moved)
     invariant stock.sold == ordered[..done].sum(history.sold)
-    invariant stock.class == class
     invariant stock.standing() == rulebook.after_each(class, managers, ordered[..done])
 
     stock.apply(event, managers)

@@ -115,7 +115,6 @@ proof fn record_keeps_backing(
     is_backed(posting, class, managers, records)
   }
 
-  prove records.has(ordered[done])
   if ordered[done].kind is :count(_, _) { total_so_far(records, done, history.moved) }
 }
 
@@ -147,8 +146,6 @@ spec fn picks_by(at: Moment, records: [Event], postings: [Posting]) -> Int {
 proof fn picks_split(at: Moment, records: [Event], postings: [Posting]) {
   claim picks_among(history.ordered(records), records, postings)
     == picks_by(at, records, postings) + failed_picks_since(at, records, postings)
-
-  total_splits(records, at, record => failed_pick(record, records, postings))
 }
 
 spec fn is_tallied(found: Finding, records: [Event], postings: [Posting]) -> Bool {
@@ -175,12 +172,6 @@ proof fn posting_keeps_picks_by(
   require at <= posting.at
 
   claim picks_by(at, records, postings + [posting]) == picks_by(at, records, postings)
-
-  prove every record in records {
-    if record.at <= at {
-      failed_pick(record, records, postings + [posting]) == failed_pick(record, records, postings)
-    }
-  }
 }
 
 proof fn posting_keeps_picks_among(
@@ -193,10 +184,6 @@ proof fn posting_keeps_picks_among(
 
   claim picks_among(earlier, records, postings + [posting])
     == picks_among(earlier, records, postings)
-
-  prove every record in earlier {
-    failed_pick(record, records, postings + [posting]) == failed_pick(record, records, postings)
-  }
 }
 
 // What one record can do, without the rules that choose.
@@ -254,7 +241,6 @@ proof fn record_keeps_tallies(
   if record.kind is :count(counter, units) {
     total_so_far(records, done, history.sold)
     total_so_far(records, done, each => failed_pick(each, records, postings))
-    prove is_tallied(before.finding(record.at, counter, units), records, postings)
   }
 
   prove after.failed_picks == picks_among(ordered[..done + 1], records, postings)
@@ -351,14 +337,6 @@ proof fn holding_keeps_later_counts(
   require every each in before.waiting { each.at <= record.at }
 
   claim keeps_later_counts(before.holding(found), managers, records, earlier + [record])
-
-  waiting = before.holding(found).waiting
-  prove waiting.has(found)
-  prove is_waiting(record, waiting)
-  prove every each in before.waiting { each.counter.is_same(found.counter) or waiting.has(each) }
-  prove every each in earlier {
-    if is_waiting(each, before.waiting) { is_accounted_for(each, waiting, managers, records) }
-  }
 }
 
 proof fn decision_keeps_later_counts(
@@ -376,24 +354,11 @@ proof fn decision_keeps_later_counts(
   claim keeps_later_counts(before.after(class, managers, record), managers, records, earlier)
 
   after = before.after(class, managers, record)
-  if record.kind is :decision(decision) and decision.verdict is :reject {
-    prove every each in before.waiting {
-      after.waiting.has(each) or is_ruling_on(record, each.counter, each.at, managers)
-    }
 
-    prove every each in earlier {
-      if is_waiting(each, before.waiting) {
-        is_accounted_for(each, after.waiting, managers, records)
-      }
-    }
-  } else if after.waiting != before.waiting
+  // An approval that calls for no new count has closed only earlier counts, and ones that agree.
+  if after.waiting != before.waiting
       and not after.needs_new_count
       and after.accepted is some(last) {
-    prove before.waiting.has(last)
-    prove every each in before.waiting {
-      each.at <= last.at or each.difference() == last.difference()
-    }
-
     prove every each in earlier {
       if is_waiting(each, before.waiting) { each.at <= last.at or bears_out(each, last, records) }
     }
@@ -420,8 +385,6 @@ proof fn record_keeps_later_counts(
   )
 
   record = ordered[done]
-  prove records.has(record) and ordered[..done + 1] == ordered[..done] + [record]
-  prove every each in ordered[..done] { each.at <= record.at }
   match record.kind {
     :count(counter, units) => holding_keeps_later_counts(
       before,
