@@ -1,7 +1,7 @@
 import ./events { Event, Kind }
 import ./journal { Journal }
 import ./policy { Policy, UnitValue }
-import ./samples { count, decision, hour, hourly, managers, person, sale, usual_class }
+import ./samples { count, decision, hour, hourly, managers, person, receipt, sale, usual_class }
 
 // Reviews one store, whose items each open at 50.
 fn review_at(at_hour: Int, items: [(Str, UnitValue, List<Kind>)]) -> Review {
@@ -38,6 +38,21 @@ test "the count list puts recounts first, then higher values, and says who mustn
   rows = counts(review, 0s)
   expect rows.map(row => row.item) == ["c", "b", "a"]
   expect rows[0].not_by == person("Ann") and rows[1].not_by is none
+}
+
+test "the count list has every reason in order of urgency" {
+  counted = count("Ann", 50)
+  review = review_at(1 + 40 * 24, [
+    ("a", 1, [counted]),
+    ("b", 1, [counted, receipt(100), sale(100)]),
+    ("c", 1, []),
+    ("d", 1, [counted, :failed_pick(1), :failed_pick(1)]),
+    ("e", 1, [counted, sale(51)]),
+    ("f", 1, [count("Ann", 40), decision("Meg", :reject, "Ann", 1, -10)]),
+    ("g", 1, [count("Ann", 40)]),
+  ])
+  expect counts(review, 0s).map(row => row.reason)
+    == [:recount, :rejected, :negative_book, :failed_picks, :never_counted, :sales, :interval]
 }
 
 test "the count list looks as far ahead as it's asked to" {
