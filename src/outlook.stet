@@ -55,6 +55,11 @@ pub fn assess(stock: Stock, now: ReviewTime) -> Outlook {
     stock.last_accepted is some(last) and due - last.at <= stock.class.interval_days * 24h
   }
 
+  // A trusted figure falls due when the interval for its strikes ends.
+  claim if result.next is :count(_, due) and due > now {
+    stock.last_accepted is some(last) and due == last.at + stock.class.interval(stock.strikes) * 24h
+  }
+
   if stock.is_escalated { return for_manager(:small_total) }
   if stock.open.size >= 2 { return for_manager(:counts_disagree) }
   if stock.open.size == 1 { return count_now(:recount, now) }
