@@ -55,7 +55,7 @@ Lists:
   `never_counted`, `sales`, `interval`), then by the earliest due, then by the highest unit value.
 - Times are printed in UTC, and a day is 24 hours.
 - A cell that a spreadsheet would run as a formula gets a ' before it, and a row with a minus sign
-  may be in quotes.
+  may be in quotes. That ' comes off again when the cell is read from decisions.csv.
 
 Input:
 - Records at the same moment go in the order movements, failed picks, counts, decisions, and then in

@@ -71,7 +71,7 @@ pub fn read_into(edit records: Journal, sheet: Sheet, text: Str) {
         kind: :count(row.counted_by, row.units),
       })
     })
-    :decisions => each_row<DecisionRow>(text, row => {
+    :decisions => each_row<DecisionRow>(text, is_from_our_list: true, row => {
       DecisionRow { manager, verdict, counted_by, counted_at, difference, .. } = row
       decision = Decision { manager, verdict, counted_by, counted_at, difference }
       records.record(row.store, row.item, Event { at: row.at, kind: :decision(decision) })
@@ -79,7 +79,12 @@ pub fn read_into(edit records: Journal, sheet: Sheet, text: Str) {
   }
 }
 
-fn each_row<Row: Csv + Owned>(text: Str, handle: fn(Row) fails journal.ItemError) {
+// Rows that were copied from one of our lists may have the ' marks that `write` adds.
+fn each_row<Row: Csv + Owned>(
+  text: Str,
+  is_from_our_list: Bool = false,
+  handle: fn(Row) fails journal.ItemError,
+) {
   var reader = csv.named_reader(text, ',')
   reader.rename_columns(name => name.trim())
 
@@ -88,8 +93,9 @@ fn each_row<Row: Csv + Owned>(text: Str, handle: fn(Row) fails journal.ItemError
     if not reader.names.has(name) { fail SheetError.missing_column(name) }
   }
 
+  options = csv.RecordOptions { trim_cells: true, unescape_formulas: is_from_our_list }
   while reader.next() {
-    row = reader.decode<Row>(csv.RecordOptions { trim_cells: true })
+    row = reader.decode<Row>(options)
     handle(row) catch problem { fail SheetError.bad_item(reader.line, problem) }
   }
 }

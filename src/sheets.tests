@@ -37,6 +37,27 @@ test "a name can't become a spreadsheet formula" {
   expect write(lists.counts(records.review(), 0s)).contains("'=1+1")
 }
 
+test "a decision that's copied from the approvals is taken, even if its cells were marked with a '" {
+  (store, counter) = (each("York", "@york"), each("Bob", "@bob", "=1+1", "'t Hart", "'@bob"))
+  var records = soap_journal()
+  start = "{store},soap,1970-01-01T00:00:00Z"
+  read_into(edit records, :managers, "store,manager,from,until\n{store},Meg,,\n")
+  read_into(
+    edit records,
+    :counts,
+    "store,item,at,counted_by,units\n{start},Ann,8\n{start},{counter},9\n",
+  )
+
+  approvals = write(lists.approvals(records.review()))
+  (header, row) = (approvals.lines()[0], approvals.lines()[2])
+  read_into(
+    edit records,
+    :decisions,
+    "{header},at,manager,verdict\n{row},1970-01-01T01:00:00Z,Meg,approve\n",
+  )
+  expect lists.adjustments(records.review()).map(each => each.adjustment) == [9]
+}
+
 test "a bad row is refused, with its line" {
   header = "store,item,at,counted_by,units\n"
   for (row, message) in [
