@@ -16,6 +16,8 @@ SPEC.md leaves these open. Each has the answer that the program uses today.
    classes and unit values, so changing those, or adding a late movement, can change an adjustment
    that an earlier run listed. Whoever posts adjustments has to compare with what they've posted.
 7. **Is an opening figure trusted?** No. An item is due, with confidence 0, until it's first counted.
+8. **Which of two counts at the same moment is the later?** The one that's given second, so the order
+   of those rows can change what's accepted.
 
 ## What must always hold
 1. An adjustment is the counted units minus the book figure at the moment of counting.
@@ -49,6 +51,9 @@ Managers:
   are refused.
 
 Lists:
+- An item with no record in a store has no figure there, and is on none of that store's lists.
+- Confidence is rounded up after each of time, sales and failed picks. A halved interval is rounded
+  down to whole days.
 - A figure that's waiting for a manager isn't on the count list.
 - The count list has all that's already due, even if a caller asks it to look a negative time ahead.
 - Each store's count list goes by reason (`recount`, `rejected`, `negative_book`, `failed_picks`,

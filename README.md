@@ -68,24 +68,59 @@ independent, so a larger chain can be run a region at a time.
 
 ## What's proved
 
-For each item in each store, whatever its history:
+These hold for any records, from when they're given to a journal to the rows of its lists.
 
-- An adjustment is the counted units minus the book at the moment of counting.
-- The book is the movements plus the listed adjustments. Accepting a count, however late, leaves the
-  book at that count plus what has moved since.
-- A large difference is accepted only if another person's count agrees, allowing for the movements
-  between them, or a manager who didn't make that count approves that very difference.
+The records:
+- Each record up to the moment of the review is applied once, to its own store and item, under that
+  store's managers and the highest class that the item's value reaches.
+- They're applied in time order. At one moment, that's movements, failed picks, counts and then
+  decisions, and otherwise the order given.
+
+The book:
+- An adjustment is the units of a count on record minus the book at the moment of counting. That's
+  every movement dated up to then, plus the adjustments already accepted.
+- The book is the movements plus the adjustments. It's also the last accepted count plus the
+  movements dated after it, however late that count was accepted.
+- A large difference is accepted only if another person's count is on record and agrees, allowing
+  for the movements between them, or there's an approval of that very difference on record, from
+  someone else who was a manager at the time.
 - The small adjustments made without a manager, since one last approved an escalation, never total
   more than the limit. No count ends an escalation.
-- Confidence is 0, and a count or a manager is due, exactly when the figure is in doubt: it's never
-  been counted, has a count waiting or rejected, is negative, or has used up its time, sales or picks.
-- An item gets the highest class that its value reaches. More strikes never lengthen its interval.
+
+Doubt:
+- Confidence is 0, and a count or a manager is due, exactly when the figure is in doubt: no count
+  has been accepted, one is waiting, a decision has called for a new one, the book is negative, or
+  it has used up its time, sales or failed picks. Those are the ones dated after the last accepted
+  count, and a failed pick counts only if the book had enough at that moment.
+- If a figure is trusted, each count dated after the accepted one agrees with it, or a manager
+  rejected that count, or the same person counted again.
+- A trusted figure falls due one interval after its count. Each strike after the first halves the
+  interval, down to the shortest, so more strikes never lengthen it.
+
+The lists:
+- Each adjustment, and each count that's waiting for a manager, has exactly one row, with the right
+  cells. There are no other rows. Those two lists fail only if a value is too large to hold.
+- The count list has just the figures whose count is due by its horizon, and names who mustn't
+  recount. The confidence list has each figure's book and score.
+- A figure in doubt is on the count list or the approvals list.
+
+### Where the proofs stop
+
+- Which counts are accepted, held or refused, and when a strike comes off, is proved to be what
+  src/rulebook.stet makes of the records. That restates the rules, so a change to one is made both
+  there and in src/stock.stet. src/laws.stet proves the rules above on books, backing and doubt of
+  the rulebook, and src/proved.stet joins the claims up. A finer rule in NOTES.md could be misread
+  in both files, and only tests would show that.
+- The proofs take "the same person" from the program's own comparison of names.
+- They're about calls that return, so they don't rule out a crash. Overflow, the ranges of the
+  numbers that are read, and that no count is later than its review are checked at run time.
 
 ## What's only tested
 
-Putting events in time order and under the right store and item; each movement's direction; whether
-two names are one person, and who was a manager when; tallying sales and failed picks; which counts
-are rejected or overruled; taking strikes off; the score between 1 and 100; building the lists; and
-reading and writing CSV. The fold is also compared with a slow model, and test/chain.py checks the
-built command against shelves whose true contents are known. The ranges of numbers are checked as
-they're read.
+Reading and writing CSV; the command's options, messages and exit codes; whether two names are one
+person; the score between 1 and 100; which reason a row gives; the order of figures and of the count
+list; the confidence list's other columns; and the refusals list.
+
+All five lists are compared with a slow model (src/comparison.tests), both directly and from CSV. It
+has two stores, three classes, managers who come and go, late records and records at the same
+moment. test/chain.py checks the built command against shelves whose true contents are known.
