@@ -47,6 +47,10 @@ pub spec fn Journal.accounts_for(self, figure: Figure) -> Bool {
     and figure.outlook.next.is_due_by(@now) == is_in_doubt
     and (figure.outlook.next is :ask_manager(_))
       == (standing.is_escalated or standing.waiting.size >= 2)
+    and if figure.outlook.next is :count(_, due) and not is_in_doubt {
+      standing.accepted is some(last)
+        and due == last.at + class.interval(figure.stock.strikes) * 24h
+    }
 }
 
 pub type ItemError = unknown(Text) | listed_twice(Text)
