@@ -6,7 +6,7 @@ needed and what to count next. It saves nothing: each run replays the whole hist
 
 ## Run it
 
-    stet build -o tmp/stockcount
+    stet build src/stockcount/main.stet -o tmp/stockcount
     tmp/stockcount counts example --at 2027-01-08T06:00:00Z
 
     store,item,reason,due,not_by
@@ -55,7 +55,8 @@ NOTES.md has the finer rules and the open questions.
 
 ## Use the library
 
-Start from src/journal.stet. It takes plain values, and only src/main.stet touches files or the clock.
+Add it to a Stet program with `stet add DIR shop/stockcount`, and start from stockcount.stet. It takes
+plain values, and only the command touches files or the clock. test/library.sh has a whole program.
 
     var records = Journal.new(Policy.new(classes), now)
     records.add_item("soap", 1.20)
@@ -107,9 +108,9 @@ The lists:
 ### Where the proofs stop
 
 - Which counts are accepted, held or refused, and when a strike comes off, is proved to be what
-  src/rulebook.stet makes of the records. That restates the rules, so a change to one is made both
-  there and in src/stock.stet. src/laws.stet proves the rules above on books, backing and doubt of
-  the rulebook, and src/proved.stet joins the claims up. A finer rule in NOTES.md could be misread
+  rules/rulebook.stet makes of the records. That restates the rules, so a change to one is made both
+  there and in stock.stet. rules/laws.stet proves the rules above on books, backing and doubt of
+  the rulebook, and proved.stet joins the claims up. A finer rule in NOTES.md could be misread
   in both files, and only tests would show that.
 - The proofs take "the same person" from the program's own comparison of names.
 - They're about calls that return, so they don't rule out a crash. Overflow, the ranges of the
@@ -121,6 +122,6 @@ Reading and writing CSV; the command's options, messages and exit codes; whether
 person; the score between 1 and 100; which reason a row gives; the order of figures and of the count
 list; the confidence list's other columns; and the refusals list.
 
-All five lists are compared with a slow model (src/comparison.tests), both directly and from CSV. It
+All five lists are compared with a slow model (tests/comparison.tests), both directly and from CSV. It
 has two stores, three classes, managers who come and go, late records and records at the same
 moment. test/chain.py checks the built command against shelves whose true contents are known.

@@ -10,11 +10,17 @@ import os
 import random
 import subprocess
 import sys
+import tempfile
 import time
 
 stores = int(sys.argv[1]) if len(sys.argv) > 1 else 25
 items = [f"item{number}" for number in range(1000)]
 rng = random.Random(1)
+program = os.path.abspath(os.environ["PROGRAM"])
+
+# A package's scripts start in the project's own folder. This one is removed on exit.
+scratch = tempfile.TemporaryDirectory()
+os.chdir(scratch.name)
 os.mkdir("chain")
 
 
@@ -26,7 +32,7 @@ def sheet(name, header):
 
 def run(name):
     started = time.monotonic()
-    command = [os.environ["PROGRAM"], name, "chain", "--at", "2027-01-21T00:00:00Z"]
+    command = [program, name, "chain", "--at", "2027-01-21T00:00:00Z"]
     output = subprocess.run(command, check=True, stdout=subprocess.PIPE, text=True).stdout
     print(f"{name}: {time.monotonic() - started:.1f} s")
     return csv.DictReader(output.splitlines())

@@ -1,4 +1,4 @@
-import ./samples { usual_class }
+import ./tests/samples { usual_class }
 
 fn class_from(min_value: UnitValue, name: Str) -> ValueClass {
   ValueClass { ..usual_class(), name, min_value }

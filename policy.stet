@@ -1,6 +1,8 @@
 // What the planners supply: tolerances and counting intervals, by the value of an item.
+pub module
+
 import csv { Csv }
-import ./rulebook
+import ./rules/rulebook
 
 pub type Money = Decimal(2)
 pub type UnitValue = Money where 0 <= it
@@ -57,7 +59,7 @@ PolicyError is Shown {
 }
 
 // The classes may come in any order.
-pub fn Policy.new(take classes: List<ValueClass>) -> Policy {
+pub fn Policy.new(take classes: List<ValueClass>) -> Policy fails PolicyError {
   if not classes.any(class => class.min_value == 0) { fail PolicyError.no_class_from_zero }
   for class in classes {
     if classes.count(other => other.min_value == class.min_value) > 1 {

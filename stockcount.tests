@@ -1,6 +1,6 @@
 import ./events { Kind }
 import ./policy { ValueClass }
-import ./samples { count, decision, hour, hourly, person, sale, usual_class }
+import ./tests/samples { count, decision, hour, hourly, person, sale, usual_class }
 
 // Soap has a tolerance of 2, and a watch has none.
 fn journal_at(at_hour: Int) -> Journal {

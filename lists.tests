@@ -1,7 +1,9 @@
 import ./events { Event, Kind }
-import ./journal { Journal }
+import ./stockcount { Journal }
 import ./policy { Policy, UnitValue }
-import ./samples { count, decision, hour, hourly, managers, person, receipt, sale, usual_class }
+import ./tests/samples {
+  count, decision, hour, hourly, managers, person, receipt, sale, usual_class,
+}
 
 // Reviews one store, whose items each open at 50.
 fn review_at(at_hour: Int, items: [(Str, UnitValue, List<Kind>)]) -> Review {

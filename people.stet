@@ -1,4 +1,6 @@
 // The people who count, and the managers who decide.
+pub module
+
 import unicode
 
 // A name or a staff number. "Ann" and " ANN" are one person, who can't confirm her own count.

@@ -1,9 +1,9 @@
 // A slow model of a small chain, which is written from SPEC.md, README.md and NOTES.md and calls
 // none of the library's rules. It keeps no tallies, and adds up the records whenever it needs one.
 // comparison.tests checks the library against it. Times are in hours.
-import ./events { Movement, Verdict }
-import ./policy { PositiveUnits, UnitValue, Units }
-import ./stock { Refusal }
+import ../events { Movement, Verdict }
+import ../policy { PositiveUnits, UnitValue, Units }
+import ../stock { Refusal }
 
 pub type Name = ann | bob | meg | raj
 pub type Store = bath | york

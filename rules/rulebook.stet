@@ -1,10 +1,10 @@
 // What becomes of each count and decision, by the rules in README.md and NOTES.md. Only claims use
 // this. It works from the records alone, so keep it apart from stock.stet, which it checks.
-import ./events { Decision, Event }
+import ../events { Decision, Event }
 import ./history
-import ./people { Appointment, Person }
-import ./policy { ValueClass }
-import ./stock { Refusal }
+import ../people { Appointment, Person }
+import ../policy { ValueClass }
+import ../stock { Refusal }
 
 // A count, and how things stood when it was taken.
 pub spec data Finding {

@@ -1,4 +1,4 @@
-import ./samples { hour, person }
+import ./tests/samples { hour, person }
 
 test "case, spaces and how an accent was typed don't make a second person" {
   expect person("Zoé").is_same(person(each("Zoé", " ZOÉ ", "zoe\u{301}", "Zoé\u{a0}")))

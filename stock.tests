@@ -1,5 +1,5 @@
 import ./events { Kind, Verdict }
-import ./samples { count, decision, hour, hourly, managers, receipt, sale, usual_class }
+import ./tests/samples { count, decision, hour, hourly, managers, receipt, sale, usual_class }
 
 // The book opens at 50, and the tolerance is 2.
 fn after(kinds: [Kind]) -> Stock { replay(usual_class(), managers(), hourly(kinds)) }

@@ -1,9 +1,9 @@
 // The slow model's scores and lists. Like model.tests, it calls none of the library's rules.
 import time { Timestamp }
-import ./lists { AdjustmentRow, ApprovalRow, ConfidenceRow, CountRow, RefusalRow }
+import ../lists { AdjustmentRow, ApprovalRow, ConfidenceRow, CountRow, RefusalRow }
 import ./model { Item, Shelf, Store }
-import ./outlook { CountReason, Escalation }
-import ./policy { Money }
+import ../outlook { CountReason, Escalation }
+import ../policy { Money }
 import ./samples { hour, person }
 
 fn stamp(at_hour: Int) -> Timestamp { Timestamp.of(hour(at_hour)) }

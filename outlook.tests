@@ -1,5 +1,5 @@
 import ./events { Kind }
-import ./samples { count, decision, hour, hourly, managers, receipt, sale, usual_class }
+import ./tests/samples { count, decision, hour, hourly, managers, receipt, sale, usual_class }
 
 const day = 24
 

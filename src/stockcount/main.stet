@@ -3,11 +3,11 @@
 // Reads a folder of CSV files into a journal, and prints one list from its review.
 import cli
 import io
+import stockcount { Journal, Review }
 import system
 import time { Timestamp }
-import ./journal { Journal, Review }
-import ./lists
-import ./sheets { Sheet }
+import stockcount/lists
+import stockcount/sheets { Sheet }
 
 // Says how far each stock figure can be trusted, and what to recount, adjust or escalate.
 data Options {

@@ -1,5 +1,7 @@
 // What a store records about one item.
-import ./history
+pub module
+
+import ./rules/history
 import ./people { Person }
 import ./policy { PositiveUnits, Units }
 

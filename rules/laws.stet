@@ -1,13 +1,13 @@
 // The rules that must always hold, stated of a whole history and by the dates on its records.
 // They're proved of the rulebook, which `stock.replay` is proved to follow, so they would catch a
 // mistake that was made in both.
-import ./events { Event }
+import ../events { Event }
 import ./history { moved_by }
-import ./outlook
-import ./people { Appointment, Person }
-import ./policy { ValueClass }
+import ../outlook
+import ../people { Appointment, Person }
+import ../policy { ValueClass }
 import ./rulebook { Finding, Posting, Standing }
-import ./stock { Stock }
+import ../stock { Stock }
 
 part proofs/laws
 

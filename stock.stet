@@ -1,10 +1,12 @@
 // Folds the events of one item in one store into its book figure, and decides which counts may
 // change that figure.
+pub module
+
 import ./events { Decision, Event, Movement, in_order }
-import ./history
+import ./rules/history
 import ./people { Appointment, Person }
 import ./policy { Units, ValueClass }
-import ./rulebook { Backing, Finding, Posting, Standing }
+import ./rules/rulebook { Backing, Finding, Posting, Standing }
 
 part proofs/stock
 
@@ -130,7 +132,7 @@ pub spec fn Stock.is_approved_by(self, managers: [Appointment]) -> Bool {
 }
 
 // The stock in the rulebook's terms.
-pub spec fn Stock.standing(self) -> Standing {
+internal spec fn Stock.standing(self) -> Standing {
   Standing {
     book: @book,
     sold: @sold,
@@ -147,7 +149,7 @@ pub spec fn Stock.standing(self) -> Standing {
   }
 }
 
-pub spec fn Count.finding(self) -> Finding {
+internal spec fn Count.finding(self) -> Finding {
   Finding {
     at: @at,
     counter: @counter,
@@ -158,7 +160,7 @@ pub spec fn Count.finding(self) -> Finding {
   }
 }
 
-pub spec fn Adjustment.posting(self) -> Posting {
+internal spec fn Adjustment.posting(self) -> Posting {
   Posting { at: @at, finding: @count.finding(), backing: @basis.backing() }
 }
 

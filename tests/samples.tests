@@ -1,7 +1,7 @@
 // Values that the tests of several modules share.
-import ./events { Decision, Event, Kind, Verdict }
-import ./people { Appointment, Person }
-import ./policy { Units, ValueClass }
+import ../events { Decision, Event, Kind, Verdict }
+import ../people { Appointment, Person }
+import ../policy { Units, ValueClass }
 
 pub fn usual_class() -> ValueClass {
   ValueClass {

@@ -1,7 +1,9 @@
 // The lists that a review produces. Each row's fields are the columns of its CSV.
+pub module
+
 import csv { Csv }
 import time { Timestamp }
-import ./journal { Figure, Review }
+import ./stockcount { Figure, Review }
 import ./outlook { CountReason, Escalation, Percent }
 import ./people { Person }
 import ./policy { Money }
@@ -68,7 +70,7 @@ pub spec fn show_adjustments(rows: [AdjustmentRow], made: [(Figure, Adjustment)]
 }
 
 // Every accepted adjustment, with each figure's oldest first.
-pub fn adjustments(review: Review) -> List<AdjustmentRow> {
+pub fn adjustments(review: Review) -> List<AdjustmentRow> fails ValueTooLarge {
   claim if succeeds { show_adjustments(result, all_adjustments(review.figures)) }
   claim if fails {
     any figure in review.figures {
@@ -148,7 +150,7 @@ pub spec fn show_approvals(rows: [ApprovalRow], asked: [(Figure, Count)]) -> Boo
 }
 
 // Each count that a manager has to decide on. Approving one settles the others of its figure.
-pub fn approvals(review: Review) -> List<ApprovalRow> {
+pub fn approvals(review: Review) -> List<ApprovalRow> fails ValueTooLarge {
   claim if succeeds { show_approvals(result, all_escalated(review.figures)) }
   claim if fails {
     any figure in review.figures {

@@ -1,17 +1,17 @@
 // Plays steps on the small chain of model.tests, and compares the library's answers with the
 // model's.
 import random
-import ./events { Event, Kind, Movement, Verdict }
-import ./journal { Journal, Review }
-import ./lists
+import ../events { Event, Kind, Movement, Verdict }
+import ../stockcount { Journal, Review }
+import ../lists
 import ./model { Answer, Class, Fact, Item, Name, Record, Shelf, Store }
 import ./model_lists
-import ./outlook { CountReason, Escalation }
-import ./people { Appointment }
-import ./policy { Policy, ValueClass }
+import ../outlook { CountReason, Escalation }
+import ../people { Appointment }
+import ../policy { Policy, ValueClass }
 import ./samples { count, decision, hour, hourly, managers, person, sale, usual_class }
-import ./sheets
-import ./stock { Refusal }
+import ../sheets
+import ../stock { Refusal }
 
 type Few = Int where 0 <= it <= 9
 type Error = Int where -4 <= it <= 4

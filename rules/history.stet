@@ -1,6 +1,6 @@
 // What the records of one item in one store say by themselves. Only claims use these terms. They're
 // spelled out apart from the code that they check, and read none of its tallies.
-import ./events { Event, Kind }
+import ../events { Event, Kind }
 
 // Records go by time. At one moment they go movements, failed picks, counts and then decisions.
 pub spec fn comes_before(first: Event, second: Event) -> Bool {

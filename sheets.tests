@@ -1,5 +1,5 @@
 import ./lists
-import ./samples { hour }
+import ./tests/samples { hour }
 
 const class_header =
   "name,min_value,tolerance,small_limit,interval_days,shortest_days,sales_limit,pick_limit\n"

@@ -1,4 +1,6 @@
 // How far a stock figure can be trusted, and what has to happen to it next.
+pub module
+
 import time
 import ./stock { Stock }
 

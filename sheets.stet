@@ -1,9 +1,11 @@
 // Reads the planners' CSV files into a journal, and writes the lists as CSV.
+pub module
+
 import csv { Csv }
 import ./events { Decision, Event, Movement, Verdict }
-import ./journal { Journal }
+import ./stockcount { Journal }
 import ./people { Appointment, Person }
-import ./policy { Policy, PositiveUnits, UnitValue, Units, ValueClass }
+import ./policy { Policy, PolicyError, PositiveUnits, UnitValue, Units, ValueClass }
 
 // The files that fill a journal, in the order that they have to be read.
 pub type Sheet = items | managers | movements | failed_picks | counts | decisions
@@ -27,7 +29,7 @@ data DecisionRow is Csv {
   verdict: Verdict,
 }
 
-pub type SheetError = missing_column(Text) | bad_item(line: Int, journal.ItemError)
+pub type SheetError = missing_column(Text) | bad_item(line: Int, stockcount.ItemError)
 
 SheetError is Shown {
   fn text(self) -> Text {
@@ -38,7 +40,8 @@ SheetError is Shown {
   }
 }
 
-pub fn read_policy(text: Str) -> Policy {
+pub fn read_policy(text: Str) -> Policy
+    fails PolicyError | SheetError | csv.ParseError | csv.RecordError {
   var classes = List<ValueClass>()
   each_row<ValueClass>(text, class => classes.push(class))
   Policy.new(classes)
@@ -46,7 +49,8 @@ pub fn read_policy(text: Str) -> Policy {
 
 // Stops at the first bad row, since skipping a sale would turn it into a loss. The rows before it
 // stay in the journal.
-pub fn read_into(edit records: Journal, sheet: Sheet, text: Str) {
+pub fn read_into(edit records: Journal, sheet: Sheet, text: Str)
+    fails SheetError | csv.ParseError | csv.RecordError {
   match sheet {
     :items => each_row<ItemRow>(text, row => records.add_item(row.item, row.unit_value))
     :managers => each_row<ManagerRow>(text, row => {
@@ -83,7 +87,7 @@ pub fn read_into(edit records: Journal, sheet: Sheet, text: Str) {
 fn each_row<Row: Csv + Owned>(
   text: Str,
   is_from_our_list: Bool = false,
-  handle: fn(Row) fails journal.ItemError,
+  handle: fn(Row) fails stockcount.ItemError,
 ) {
   var reader = csv.named_reader(text, ',')
   reader.rename_columns(name => name.trim())
@@ -101,7 +105,7 @@ fn each_row<Row: Csv + Owned>(
 }
 
 // Planners open these in spreadsheets, so a cell that would run as a formula gets a ' before it.
-pub fn write<Row: Csv>(rows: [Row]) -> Text {
+pub fn write<Row: Csv>(rows: [Row]) -> Text fails csv.RecordError {
   columns = List.filled(csv.column_names<Row>().size, csv.ColumnFormat.general)
   var writer = csv.Writer.for_people(',', columns, line_ending: :lf)
   writer.write_header<Row>()

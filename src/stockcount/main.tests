@@ -1,7 +1,7 @@
 // These tests run the real main on a simulated machine, which has a copy of example/.
 import server/scenarios { CommandResult, run_command, write_file }
 
-const example = embed "../example/"
+const example = embed "../../example/"
 const at = "--at 2027-01-08T06:00:00Z"
 
 fn with_example(scene: fn()) {

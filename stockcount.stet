@@ -1,11 +1,13 @@
 // The library's entry point. A Journal gathers the records of any number of stores, in any order,
 // and reviews them as of one moment.
+pub module
+
 import ./events { Event }
-import ./laws
+import ./rules/laws
 import ./outlook { Outlook, ReviewTime }
 import ./people { Appointment }
 import ./policy { Policy, UnitValue }
-import ./rulebook
+import ./rules/rulebook
 import ./stock { Stock }
 
 pub type Journal {
@@ -79,7 +81,7 @@ pub fn Journal.new(take policy: Policy, now: ReviewTime) -> Journal {
   Journal { policy, now }
 }
 
-pub fn Journal.add_item(edit self, item: Str, unit_value: UnitValue) {
+pub fn Journal.add_item(edit self, item: Str, unit_value: UnitValue) fails ItemError {
   claim fails == (old @unit_values).has(item)
   claim every other: Text {
     @unit_values.get(other)
@@ -104,7 +106,7 @@ pub fn Journal.appoint(edit self, store: Str, take appointment: Appointment) {
 }
 
 // The item has to be added first.
-pub fn Journal.record(edit self, store: Str, item: Str, take event: Event) {
+pub fn Journal.record(edit self, store: Str, item: Str, take event: Event) fails ItemError {
   claim fails == not @unit_values.has(item)
 
   // An event up to the moment of the review is kept once, under its own store and item.

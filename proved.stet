@@ -1,9 +1,9 @@
 // Joins the claims of the other modules, from the records in a journal to the rows that a planner
 // reads. `Journal.review` has a figure for each item with records, and `place` is any of those.
-import ./journal { Journal }
-import ./laws
+import ./stockcount { Journal }
+import ./rules/laws
 import ./lists
-import ./rulebook
+import ./rules/rulebook
 
 pub proof fn every_adjustment_is_listed(journal: Journal, place: Size) {
   spec review = journal.review()
