@@ -44,6 +44,14 @@ test "nobody confirms or clears their own count" {
   expect after([count("Ann", 40), count("Ann", 50)]).waiting() == [0]
 }
 
+test "a name that's typed another way doesn't confirm or approve its own count" {
+  twice = after([count("Ann Lee", 10), count("Ann  Lee", 10)])
+  expect twice.adjusted() == [] and twice.waiting() == [-40]
+
+  own = after([count("Meg\u{200b}", 10), decision("Meg", :approve, "Meg\u{200b}", 1, -40)])
+  expect own.adjusted() == [] and own.refusals() == [:own_count]
+}
+
 test "a person's new count withdraws their earlier one" {
   expect after([count("Ann", 40), count("Ann", 41), count("Bob", 40)]).waiting() == [-9, -10]
 }
