@@ -66,7 +66,9 @@ Input:
 - Records at the same moment go in the order movements, failed picks, counts, decisions, and then in
   the order given.
 - Records dated after the review are left out, and the command says how many.
-- Names are compared without case or surrounding spaces. Store and item codes keep their case.
+- Names are compared without regard to case, extra spaces, invisible characters, full-width letters,
+  the style of an apostrophe or dash, a leading ' or a staff number's leading zeros. Accents count.
+  Store and item codes keep their case.
 - A book starts at 0, and `opening` adds to it. Two identical movements are two movements.
 - A bad row, or an item that isn't in items.csv, stops the run, since a skipped sale would look like a
   loss. Every file needs its header, even with no rows.

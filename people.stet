@@ -18,9 +18,33 @@ pub Person is FromText {
 
 // Returns none for a blank name, which could be anyone.
 pub fn Person.named(text: Str) -> Person? {
-  name = unicode.trim(text)
-  if name.is_empty() { return none }
-  Person { name, key: unicode.name_key(name) }
+  key = key_of(text)
+  if key.is_empty() { return none }
+  Person { name: unicode.trim(text), key }
+}
+
+// Undoes what keyboards and spreadsheets do to a name, so that they can't make a second person. A
+// spreadsheet puts a ' before some cells, and drops the leading zeros of a staff number.
+fn key_of(name: Str) -> Text {
+  var visible = ""
+  for letter in unicode.nfkc(name).chars {
+    if plain(letter) is some(kept) { visible.push_char(kept) }
+  }
+
+  key = unicode.words(unicode.name_key(visible).trim_prefix("'")).join(" ")
+  if key.to_u64() is some(number) { "{number}" } else { key }
+}
+
+// Returns none for a character that can't be seen.
+fn plain(letter: Char) -> Char? {
+  if letter.is_space() { return ' ' }
+  if unicode.is_default_ignorable(letter) { return none }
+  if letter is '‘' | '’' { return '\'' }
+  match unicode.category(letter) {
+    :control => none
+    :dash_punctuation => '-'
+    else => letter
+  }
 }
 
 pub fn Person.is_same(self, other: Person) -> Bool { @key == other.key }
