@@ -53,6 +53,16 @@ test "a count clears the failed picks before it, but an approval doesn't clear l
     == :count(:failed_picks, hour(4))
 }
 
+test "picks that fail while a count waits are judged by that count, once it's approved" {
+  picks: List<Kind> = [:failed_pick(1), :failed_pick(1)]
+  gain = [sale(50), count("Ann", 20)] + picks + [decision("Meg", :approve, "Ann", 2, 20)]
+  expect outlook_at(5, gain) == Outlook { confidence: 0, next: :count(:failed_picks, hour(5)) }
+
+  // Picks that fail at an empty shelf only bear the count out.
+  loss = [count("Ann", 0)] + picks + [decision("Meg", :approve, "Ann", 1, -50)]
+  expect outlook_at(5, loss).confidence == 100
+}
+
 test "approving a count doesn't bury a later one that found something else" {
   for (counter, at_hour, difference, is_trusted) in [
     ("Ann", 1, -10, false),
