@@ -54,3 +54,18 @@ pub spec fn total_since(records: [Event], at: Moment, amount: fn(Event) -> Int) 
 }
 
 pub spec fn moved_by(records: [Event], at: Moment) -> Int { total_by(records, at, moved) }
+
+// The picks after a count that failed, although that count and the movements since left enough.
+pub spec fn failed_picks_since(records: [Event], counted_at: Moment, counted: Int) -> Int {
+  total_since(
+    records,
+    counted_at,
+    record => failed_pick(record, records, counted - moved_by(records, counted_at)),
+  )
+}
+
+// This is 1 for a pick that failed although the movements and `adjusted` came to enough, or else 0.
+pub spec fn failed_pick(record: Event, records: [Event], adjusted: Int) -> Int {
+  :failed_pick(wanted) = record.kind else return 0
+  if wanted <= moved_by(records, record.at) + adjusted { 1 } else { 0 }
+}

@@ -142,7 +142,7 @@ pub spec fn is_in_doubt(
   not standing.waiting.is_empty()
     or standing.needs_new_count
     or last.units + history.total_since(records, last.at, history.moved) < 0
-    or failed_picks_since(last.at, records, standing.postings) >= class.pick_limit
+    or history.failed_picks_since(records, last.at, last.units) >= class.pick_limit
     or history.total_since(records, last.at, history.sold) >= class.sales_limit
     or (now - last.at).micros() >= rulebook.interval_days(class, standing.strikes) * 24h.micros()
 }

@@ -109,11 +109,14 @@ pub fn Shelf.sold_since(self) -> Int {
   @since_count().sum(each => if each.fact is :moved(:sale, units) { units } else { 0 })
 }
 
+// What should have been on the shelf at that hour, going by the last accepted count.
+fn Shelf.expected(self, hour: Int) -> Int {
+  last = @accepted.last() else return @moved_by(hour)
+  last.seen.units + @moved_by(hour) - @moved_by(last.seen.hour)
+}
+
 pub fn Shelf.failed_picks_since(self) -> Int {
-  @since_count().count(
-    each => each.fact is :missed(wanted)
-      and wanted <= @moved_by(each.hour) + @adjusted_by(each.hour - 1)
-  )
+  @since_count().count(each => each.fact is :missed(wanted) and wanted <= @expected(each.hour))
 }
 
 pub fn Shelf.strikes(self) -> Int {
