@@ -39,7 +39,8 @@ Counts:
   adjustment.
 - A count that matches the book takes one strike off, if it's at least `shortest_days` after the
   count that last changed the strikes.
-- A failed pick is ignored if the book had fewer units than the picker wanted.
+- A failed pick is ignored if the last accepted count and the movements since (or the movements alone,
+  if there's no such count) left fewer units than the picker wanted.
 - Time, sales and failed picks are measured from when the last accepted count was taken.
 
 Managers:

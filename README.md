@@ -92,7 +92,8 @@ Doubt:
 - Confidence is 0, and a count or a manager is due, exactly when the figure is in doubt: no count
   has been accepted, one is waiting, a decision has called for a new one, the book is negative, or
   it has used up its time, sales or failed picks. Those are the ones dated after the last accepted
-  count, and a failed pick counts only if the book had enough at that moment.
+  count, however late it was accepted. A failed pick counts only if that count and the movements
+  since left enough on the shelf.
 - If a figure is trusted, each count dated after the accepted one agrees with it, or a manager
   rejected that count, or the same person counted again.
 - A trusted figure falls due one interval after its count. Each strike after the first halves the

@@ -285,7 +285,7 @@ pub fn confidence(review: Review) -> List<ConfidenceRow> {
     },
     last_count: figure.stock.last_accepted.map(count => Timestamp.of(count.at)),
     sold_since: outlook.sold_since_count(figure.stock),
-    failed_picks_since: outlook.failed_picks_since_count(figure.stock),
+    failed_picks_since: figure.stock.failed_picks,
     strikes: figure.stock.strikes,
     interval_days: figure.stock.class.interval(figure.stock.strikes),
   })

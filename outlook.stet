@@ -39,7 +39,7 @@ pub spec fn is_in_doubt(stock: Stock, now: Moment) -> Bool {
   not stock.open.is_empty()
     or stock.has_rejection
     or stock.book < 0
-    or stock.failed_picks - last.failed_picks >= stock.class.pick_limit
+    or stock.failed_picks >= stock.class.pick_limit
     or stock.sold - last.sold >= stock.class.sales_limit
     or now - last.at >= stock.class.interval(stock.strikes) * 24h
 }
@@ -69,7 +69,7 @@ pub fn assess(stock: Stock, now: ReviewTime) -> Outlook {
   if stock.book < 0 { return count_now(:negative_book, now) }
 
   class = stock.class
-  picks_left = class.pick_limit - failed_picks_since_count(stock)
+  picks_left = class.pick_limit - stock.failed_picks
   if picks_left <= 0 { return count_now(:failed_picks, now) }
 
   last = stock.last_accepted else return count_now(:never_counted, now)
@@ -86,12 +86,8 @@ pub fn assess(stock: Stock, now: ReviewTime) -> Outlook {
   Outlook { confidence: share(after_sales, picks_left, class.pick_limit), next }
 }
 
-// These two start from the moment of counting, however much later the count was accepted.
+// This starts from the moment of counting, however much later the count was accepted.
 pub fn sold_since_count(stock: Stock) -> Int { stock.sold - (stock.last_accepted?.sold else 0) }
-
-pub fn failed_picks_since_count(stock: Stock) -> Int {
-  stock.failed_picks - (stock.last_accepted?.failed_picks else 0)
-}
 
 fn for_manager(why: Escalation) -> Outlook { Outlook { confidence: 0, next: :ask_manager(why) } }
 

@@ -18,7 +18,6 @@ pub data Count {
   book: Int,
   moved: Int,  // The net of all movements so far.
   sold: Size,
-  failed_picks: Size,
 }
 
 pub fn Count.difference(self) -> Int { @units - @book }
@@ -70,7 +69,7 @@ pub type Stock {
   pub readonly moved: Int = 0,
   pub readonly sold: Size = 0,
 
-  // The picks that failed although the book said that there was enough.
+  // The picks since the last accepted count that failed, although it left enough on the shelf.
   pub readonly failed_picks: Size = 0,
   pub readonly last_accepted: Count? = none,
   pub readonly adjustments: List<Adjustment> = [],
@@ -116,9 +115,7 @@ pub type Stock {
   claim every count in @open { @is_not_before(count) }
   claim if @last_accepted is some(count) { @is_not_before(count) }
 
-pub spec fn Stock.is_not_before(self, count: Count) -> Bool {
-  count.sold <= @sold and count.failed_picks <= @failed_picks
-}
+pub spec fn Stock.is_not_before(self, count: Count) -> Bool { count.sold <= @sold }
 
 spec fn Stock.latest_count(self) -> Count? {
   if @open.is_empty() { @last_accepted } else { @open.last() }
@@ -136,7 +133,6 @@ internal spec fn Stock.standing(self) -> Standing {
   Standing {
     book: @book,
     sold: @sold,
-    failed_picks: @failed_picks,
     postings: @adjustments.map(each => each.posting()),
     accepted: @last_accepted.map(count => count.finding()),
     waiting: @open.map(count => count.finding()),
@@ -150,14 +146,7 @@ internal spec fn Stock.standing(self) -> Standing {
 }
 
 internal spec fn Count.finding(self) -> Finding {
-  Finding {
-    at: @at,
-    counter: @counter,
-    units: @units,
-    book: @book,
-    sold: @sold,
-    failed_picks: @failed_picks,
-  }
+  Finding { at: @at, counter: @counter, units: @units, book: @book, sold: @sold }
 }
 
 internal spec fn Adjustment.posting(self) -> Posting {
@@ -184,6 +173,9 @@ pub fn replay(class: ValueClass, managers: [Appointment], events: [Event]) -> St
   // Every count and decision is applied once, in order, with the effect that the rulebook gives it.
   claim result.standing() == rulebook.standing(class, managers, events)
 
+  // A failed pick is judged by the last accepted count, however late that was accepted.
+  claim result.failed_picks == events.sum(event => result.held_against(event, events))
+
   ordered = in_order(events)
   var stock = Stock { class }
   for done, event in ordered {
@@ -194,7 +186,36 @@ pub fn replay(class: ValueClass, managers: [Appointment], events: [Event]) -> St
     stock.apply(event, managers)
   }
 
+  // This comes last, since a count may be accepted after picks that it has to account for.
+  stock.failed_picks = stock.failed_picks_in(ordered)
+  proof order_leaves_picks_alone(stock, events)
   stock
+}
+
+// This is 1 for a failed pick that tells against the book as it's now adjusted, and otherwise 0.
+internal spec fn Stock.held_against(self, event: Event, events: [Event]) -> Int {
+  if @last_accepted is some(last) and event.at <= last.at { return 0 }
+  history.failed_pick(event, events, @book - @moved)
+}
+
+fn Stock.failed_picks_in(self, ordered: [Event]) -> Size {
+  proved require history.is_in_order(ordered)
+
+  claim result == ordered.sum(event => @held_against(event, ordered))
+
+  var expected = @book - @moved, failed = 0
+  for done, event in ordered {
+    invariant expected == @book - @moved + ordered[..done].sum(history.moved)
+    invariant failed == ordered[..done].sum(each => @held_against(each, ordered))
+
+    if event.kind is :movement(movement, units) { expected += movement.direction * units }
+    :failed_pick(wanted) = event.kind else continue
+    if @last_accepted is some(last) and event.at <= last.at { continue }
+    proof moved_before_pick(ordered, done)
+    if wanted <= expected { failed += 1 }
+  }
+
+  failed
 }
 
 fn Stock.apply(edit self, event: Event, managers: [Appointment]) {
@@ -227,7 +248,7 @@ fn Stock.apply(edit self, event: Event, managers: [Appointment]) {
 
   match event.kind {
     :movement(movement, units) => @move(movement, units)
-    :failed_pick(wanted) => if wanted <= @book { @failed_picks += 1 }
+    :failed_pick(_) => {}
     :count(counter, units) => @count(event.at, counter, units)
     :decision(decision) => @decide(event.at, decision, managers) catch refusal {
       @refused.push(RefusedDecision { at: event.at, decision, refusal })
@@ -281,15 +302,7 @@ fn Stock.count(edit self, at: Moment, counter: Person, units: Units) {
     }
   }
 
-  count = Count {
-    at,
-    counter,
-    units,
-    book: @book,
-    moved: @moved,
-    sold: @sold,
-    failed_picks: @failed_picks,
-  }
+  count = Count { at, counter, units, book: @book, moved: @moved, sold: @sold }
 
   if @is_escalated { return @hold(count) }
   basis = @basis_for(count) else return @hold(count)

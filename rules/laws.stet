@@ -98,8 +98,8 @@ pub spec fn is_ruling_on(
     and people.is_manager(decision.manager, record.at, managers)
 }
 
-// The sales and failed picks since the last accepted count are those dated after it, however much
-// later it was accepted.
+// The sales since the last accepted count are those dated after it, however much later it was
+// accepted.
 pub proof fn tallies_match_the_records(
   class: ValueClass,
   managers: [Appointment],
@@ -108,26 +108,10 @@ pub proof fn tallies_match_the_records(
   spec standing = rulebook.standing(class, managers, records)
   claim if standing.accepted is some(last) {
     standing.sold - last.sold == history.total_since(records, last.at, history.sold)
-      and standing.failed_picks - last.failed_picks
-        == failed_picks_since(last.at, records, standing.postings)
   }
 
   tallies_hold(class, managers, records, records.size)
-  if standing.accepted is some(last) {
-    total_splits(records, last.at, history.sold)
-    picks_split(last.at, records, standing.postings)
-  }
-}
-
-pub spec fn failed_picks_since(at: Moment, records: [Event], postings: [Posting]) -> Int {
-  history.total_since(records, at, record => failed_pick(record, records, postings))
-}
-
-// This is 1 for a pick that failed although the book had enough at that moment, and otherwise 0.
-pub spec fn failed_pick(record: Event, records: [Event], postings: [Posting]) -> Int {
-  :failed_pick(wanted) = record.kind else return 0
-  book = moved_by(records, record.at) + adjusted(postings.filter(each => each.at < record.at))
-  if wanted <= book { 1 } else { 0 }
+  if standing.accepted is some(last) { total_splits(records, last.at, history.sold) }
 }
 
 // What a planner would call a figure in doubt, going by its records alone.
@@ -155,12 +139,18 @@ pub proof fn doubt_follows_the_records(
   now: Moment,
 ) {
   require stock.standing() == rulebook.standing(stock.class, managers, records)
+  require stock.moved == records.sum(history.moved)
+  require stock.failed_picks == records.sum(record => stock.held_against(record, records))
 
   claim outlook.is_in_doubt(stock, now) == is_in_doubt(stock.class, managers, records, now)
 
   book_is_as_of_the_count(stock.class, managers, records)
   tallies_match_the_records(stock.class, managers, records)
-  if stock.last_accepted is some(last) { total_splits(records, last.at, history.moved) }
+  if stock.last_accepted is some(last) {
+    total_splits(records, last.at, history.moved)
+    prove stock.book - stock.moved == last.units - moved_by(records, last.at)
+    prove stock.failed_picks == history.failed_picks_since(records, last.at, last.units)
+  }
 }
 
 // No count is buried. Once a figure is settled, each count after the accepted one either agrees

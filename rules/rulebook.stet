@@ -7,14 +7,7 @@ import ../policy { ValueClass }
 import ../stock { Refusal }
 
 // A count, and how things stood when it was taken.
-pub spec data Finding {
-  at: Moment,
-  counter: Person,
-  units: Int,
-  book: Int,
-  sold: Int,
-  failed_picks: Int,
-}
+pub spec data Finding { at: Moment, counter: Person, units: Int, book: Int, sold: Int }
 
 pub spec fn Finding.difference(self) -> Int { @units - @book }
 
@@ -24,7 +17,6 @@ pub spec data Posting { at: Moment, finding: Finding, backing: Backing }
 pub spec data Standing {
   book: Int = 0,
   sold: Int = 0,
-  failed_picks: Int = 0,
   postings: List<Posting> = [],
   accepted: Finding? = none,
   waiting: List<Finding> = [],
@@ -59,15 +51,14 @@ pub spec fn Standing.after(
       book: @book + history.moved(record),
       sold: @sold + history.sold(record),
     }
-    :failed_pick(wanted) if wanted > @book => self
-    :failed_pick(_) => Standing { ..self, failed_picks: @failed_picks + 1 }
+    :failed_pick(_) => self
     :count(counter, units) => @after_count(class, @finding(at, counter, units))
     :decision(decision) => @after_decision(class, managers, at, decision)
   }
 }
 
 pub spec fn Standing.finding(self, at: Moment, counter: Person, units: Int) -> Finding {
-  Finding { at, counter, units, book: @book, sold: @sold, failed_picks: @failed_picks }
+  Finding { at, counter, units, book: @book, sold: @sold }
 }
 
 pub spec fn Standing.after_count(self, class: ValueClass, found: Finding) -> Standing {

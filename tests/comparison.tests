@@ -155,7 +155,7 @@ fn expect_same_figures(review: Review, shelves: [Shelf], now: Int) {
     expect actual.has_rejection == shelf.needs_new_count
     expect actual.strikes == shelf.strikes()
     expect outlook.sold_since_count(actual) == shelf.sold_since()
-    expect outlook.failed_picks_since_count(actual) == shelf.failed_picks_since()
+    expect actual.failed_picks == shelf.failed_picks_since()
   }
 }
 

@@ -135,83 +135,16 @@ proof fn backing_holds(class: ValueClass, managers: [Appointment], records: [Eve
   }
 }
 
-spec fn picks_among(some_records: [Event], records: [Event], postings: [Posting]) -> Int {
-  some_records.sum(record => failed_pick(record, records, postings))
-}
-
-spec fn picks_by(at: Moment, records: [Event], postings: [Posting]) -> Int {
-  history.total_by(records, at, record => failed_pick(record, records, postings))
-}
-
-proof fn picks_split(at: Moment, records: [Event], postings: [Posting]) {
-  claim picks_among(history.ordered(records), records, postings)
-    == picks_by(at, records, postings) + failed_picks_since(at, records, postings)
-}
-
-spec fn is_tallied(found: Finding, records: [Event], postings: [Posting]) -> Bool {
+spec fn is_tallied(found: Finding, records: [Event]) -> Bool {
   found.sold == history.total_by(records, found.at, history.sold)
-    and found.failed_picks == picks_by(found.at, records, postings)
 }
 
 spec fn has_right_tallies(standing: Standing, records: [Event], done: Int) -> Bool {
   ordered = history.ordered(records)
   0 <= done <= ordered.size
     and standing.sold == ordered[..done].sum(history.sold)
-    and standing.failed_picks == picks_among(ordered[..done], records, standing.postings)
-    and every found in standing.waiting { is_tallied(found, records, standing.postings) }
-    and if standing.accepted is some(last) { is_tallied(last, records, standing.postings) }
-}
-
-// An adjustment doesn't change which of the picks up to its moment had failed.
-proof fn posting_keeps_picks_by(
-  at: Moment,
-  records: [Event],
-  postings: [Posting],
-  posting: Posting,
-) {
-  require at <= posting.at
-
-  claim picks_by(at, records, postings + [posting]) == picks_by(at, records, postings)
-}
-
-proof fn posting_keeps_picks_among(
-  earlier: [Event],
-  records: [Event],
-  postings: [Posting],
-  posting: Posting,
-) {
-  require every record in earlier { record.at <= posting.at }
-
-  claim picks_among(earlier, records, postings + [posting])
-    == picks_among(earlier, records, postings)
-}
-
-// What one record can do, without the rules that choose.
-proof fn effects_of_record(
-  class: ValueClass,
-  managers: [Appointment],
-  before: Standing,
-  record: Event,
-) {
-  spec after = before.after(class, managers, record)
-
-  claim after.postings == before.postings
-    or (after.postings.last() is some(new)
-      and new.at == record.at
-      and after.postings == before.postings + [new])
-  claim every found in after.waiting { is_waiting_or_new(found, before, record) }
-  claim after.accepted == before.accepted
-    or (after.accepted is some(last) and is_waiting_or_new(last, before, record))
-  claim after.sold == before.sold + history.sold(record)
-  claim after.failed_picks
-    == before.failed_picks
-      + if record.kind is :failed_pick(wanted) and wanted <= before.book { 1 } else { 0 }
-}
-
-spec fn is_waiting_or_new(found: Finding, before: Standing, record: Event) -> Bool {
-  before.waiting.has(found)
-    or (record.kind is :count(counter, units)
-      and found == before.finding(record.at, counter, units))
+    and every found in standing.waiting { is_tallied(found, records) }
+    and if standing.accepted is some(last) { is_tallied(last, records) }
 }
 
 proof fn record_keeps_tallies(
@@ -223,45 +156,11 @@ proof fn record_keeps_tallies(
 ) {
   spec ordered = history.ordered(records)
 
-  require 0 <= done < ordered.size
-  require has_right_books(before, records, done), has_right_tallies(before, records, done)
+  require 0 <= done < ordered.size, has_right_tallies(before, records, done)
 
   claim has_right_tallies(before.after(class, managers, ordered[done]), records, done + 1)
 
-  record = ordered[done]
-  postings = before.postings
-  after = before.after(class, managers, record)
-  effects_of_record(class, managers, before, record)
-  if record.kind is :failed_pick(wanted) {
-    total_so_far(records, done, history.moved)
-    filter_all(postings, each => each.at < record.at)
-    prove failed_pick(record, records, postings) == if wanted <= before.book { 1 } else { 0 }
-  }
-
-  if record.kind is :count(counter, units) {
-    total_so_far(records, done, history.sold)
-    total_so_far(records, done, each => failed_pick(each, records, postings))
-  }
-
-  prove after.failed_picks == picks_among(ordered[..done + 1], records, postings)
-  prove every found in after.waiting {
-    found.at <= record.at and is_tallied(found, records, postings)
-  }
-
-  prove if after.accepted is some(last) {
-    last.at <= record.at and is_tallied(last, records, postings)
-  }
-
-  if after.postings != postings and after.postings.last() is some(new) {
-    posting_keeps_picks_among(ordered[..done + 1], records, postings, new)
-    prove every at: Moment {
-      if at <= record.at {
-        picks_by(at, records, after.postings) == picks_by(at, records, postings)
-      }
-    } by {
-      posting_keeps_picks_by(at, records, postings, new)
-    }
-  }
+  if ordered[done].kind is :count(_, _) { total_so_far(records, done, history.sold) }
 }
 
 proof fn tallies_hold(class: ValueClass, managers: [Appointment], records: [Event], done: Int) {
@@ -272,7 +171,6 @@ proof fn tallies_hold(class: ValueClass, managers: [Appointment], records: [Even
   claim has_right_tallies(rulebook.after_each(class, managers, ordered[..done]), records, done)
 
   if done > 0 {
-    books_hold(class, managers, records, done - 1)
     tallies_hold(class, managers, records, done - 1)
     before = rulebook.after_each(class, managers, ordered[..done - 1])
     record_keeps_tallies(class, managers, records, done - 1, before)
