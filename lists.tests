@@ -35,6 +35,21 @@ test "a manager sees each of the counts that disagree" {
     == ["Ann -10 -20.00", "Bob -7 -14.00"]
 }
 
+test "when the only manager's own count escalates, someone else is asked to count" {
+  kinds = [count("Ann", 48), count("Ann", 46), count("Meg", 44)]
+  stuck = review_at(9, [("a", 1, kinds)])
+  expect approvals(stuck).map(row => (row.counted_by, row.reason))
+    == [(person("Meg"), :small_total)]
+  expect counts(stuck, 0s).map(row => (row.reason, row.not_by)) == [(:recount, person("Meg"))]
+
+  recounted = review_at(9, [("a", 1, kinds + [count("Bob", 44)])])
+  expect counts(recounted, 0s).is_empty() and approvals(recounted).size == 2
+
+  settled =
+    review_at(9, [("a", 1, kinds + [count("Bob", 44), decision("Meg", :approve, "Bob", 4, -2)])])
+  expect confidence(settled).map(row => (row.book, row.confidence)) == [(44, 98)]
+}
+
 test "the count list puts recounts first, then higher values, and says who mustn't recount" {
   review = review_at(9, [("a", 1, []), ("b", 9, []), ("c", 1, [count("Ann", 40)])])
   rows = counts(review, 0s)
