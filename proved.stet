@@ -3,6 +3,7 @@
 import ./stockcount { Journal }
 import ./rules/laws
 import ./lists
+import ./people
 import ./rules/rulebook
 
 pub proof fn every_adjustment_is_listed(journal: Journal, place: Size) {
@@ -48,5 +49,31 @@ pub proof fn every_doubt_is_listed(journal: Journal, place: Size, ahead: Duratio
   prove journal.accounts_for(figure)
   if figure.outlook.next is :ask_manager(_) {
     prove lists.all_escalated(review.figures).has((figure, figure.stock.open[0]))
+  }
+}
+
+// In a store that has a manager, someone is asked to act on each doubt, and is allowed to.
+pub proof fn no_doubt_is_a_dead_end(journal: Journal, place: Size, ahead: Duration) {
+  spec review = journal.review()
+
+  require place < review.figures.size
+
+  spec figure = review.figures[place]
+  spec terms = journal.managers_of(figure.store)
+  spec serving = terms.filter(term => people.is_manager(term.manager, review.now, terms))
+  claim if figure.outlook.confidence == 0
+      and not serving.is_empty()
+      and lists.approvals(review) returns rows {
+    lists.counts(review, ahead).any(row => figure.is_of(row.store, row.item)) or any row in rows {
+      figure.is_of(row.store, row.item)
+        and serving.any(term => not term.manager.is_same(row.counted_by))
+    }
+  }
+
+  prove journal.accounts_for(figure)
+  if figure.outlook.next is :ask_manager(_) {
+    prove every count in figure.stock.open {
+      lists.all_escalated(review.figures).has((figure, count))
+    }
   }
 }
