@@ -27,7 +27,7 @@ SPEC.md leaves these open. Each has the answer that the program uses today.
    movements between them, or a manager approves it.
 4. Small adjustments never add up to more than the limit without a manager seeing them.
 5. A figure that's in doubt is never shown as trusted, and is always on the count list or waiting
-   for a manager.
+   for a manager. If the store has one, it's never left to a manager who may not decide.
 6. An item that keeps being wrong is never counted less often for it.
 
 ## Other rules
@@ -55,7 +55,8 @@ Lists:
 - An item with no record in a store has no figure there, and is on none of that store's lists.
 - Confidence is rounded up after each of time, sales and failed picks. A halved interval is rounded
   down to whole days.
-- A figure that's waiting for a manager isn't on the count list.
+- A figure that's waiting for a manager isn't on the count list, unless its one waiting count is by
+  the store's only manager. Then it's on both lists, for a `recount` that she may decide on.
 - The count list has all that's already due, even if a caller asks it to look a negative time ahead.
 - Each store's count list goes by reason (`recount`, `rejected`, `negative_book`, `failed_picks`,
   `never_counted`, `sales`, `interval`), then by the earliest due, then by the highest unit value.

@@ -104,7 +104,8 @@ The lists:
   cells. There are no other rows. Those two lists fail only if a value is too large to hold.
 - The count list has just the figures whose count is due by its horizon, and names who mustn't
   recount. The confidence list has each figure's book and score.
-- A figure in doubt is on the count list or the approvals list.
+- A figure in doubt is on the count list or the approvals list. If its store has a manager, it's on
+  the count list or has a row that a manager may decide on.
 
 ### Where the proofs stop
 

@@ -4,7 +4,7 @@ pub module
 import csv { Csv }
 import time { Timestamp }
 import ./stockcount { Figure, Review }
-import ./outlook { CountReason, Escalation, Percent }
+import ./outlook { CountReason, Escalation, Percent, Step }
 import ./people { Person }
 import ./policy { Money }
 import ./stock { Adjustment, Count }
@@ -195,16 +195,23 @@ pub data CountRow is Csv {
   not_by: Person?,
 }
 
-pub spec fn CountRow.shows(self, figure: Figure) -> Bool {
+pub spec fn CountRow.shows(self, figure: Figure, now: Moment) -> Bool {
   figure.is_of(@store, @item)
-    and figure.outlook.next is :count(reason, due)
-    and @reason == reason
-    and @due == Timestamp.of(due)
+    and if figure.needs_other_counter {
+      @reason == :recount and @due == Timestamp.of(now)
+    } else {
+      figure.outlook.next is :count(reason, due) and @reason == reason and @due == Timestamp.of(due)
+    }
     and if figure.stock.open is [first, ..] { @not_by == first.counter } else { @not_by is none }
 }
 
 pub spec fn needs_count(figure: Figure, now: Moment, ahead: Duration) -> Bool {
-  figure.outlook.next is :count(_, due) and (due <= now or due - now <= ahead)
+  figure.needs_other_counter
+    or (figure.outlook.next is :count(_, due) and (due <= now or due - now <= ahead))
+}
+
+fn step_for_counters(figure: Figure, now: Moment) -> Step {
+  if figure.needs_other_counter { :count(:recount, now) } else { figure.outlook.next }
 }
 
 // What's due already or within `ahead` of the review. Each store's rows go by reason, then by the
@@ -212,11 +219,13 @@ pub spec fn needs_count(figure: Figure, now: Moment, ahead: Duration) -> Bool {
 pub fn counts(review: Review, ahead: Duration) -> List<CountRow> {
   claim result.size == review.figures.count(figure => needs_count(figure, review.now, ahead))
   claim every figure in review.figures {
-    if needs_count(figure, review.now, ahead) { result.any(row => row.shows(figure)) }
+    if needs_count(figure, review.now, ahead) { result.any(row => row.shows(figure, review.now)) }
   }
 
   claim every row in result {
-    review.figures.any(figure => needs_count(figure, review.now, ahead) and row.shows(figure))
+    review.figures.any(
+      figure => needs_count(figure, review.now, ahead) and row.shows(figure, review.now)
+    )
   }
 
   horizon = review.now + max(ahead, 0s)
@@ -225,14 +234,14 @@ pub fn counts(review: Review, ahead: Duration) -> List<CountRow> {
     invariant every entry in due_soon {
       review.figures.has(entry.0)
         and needs_count(entry.0, review.now, ahead)
-        and entry.0.outlook.next == :count(entry.1, entry.2)
+        and step_for_counters(entry.0, review.now) == :count(entry.1, entry.2)
     }
 
     invariant every each in review.figures[..done] {
       if needs_count(each, review.now, ahead) { due_soon.any(entry => entry.0 == each) }
     }
 
-    if figure.outlook.next is :count(reason, due) and due <= horizon {
+    if step_for_counters(figure, review.now) is :count(reason, due) and due <= horizon {
       due_soon.push((figure, reason, due))
     }
   }

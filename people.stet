@@ -62,6 +62,16 @@ pub fn is_manager(person: Person, at: Moment, appointments: [Appointment]) -> Bo
   appointments.any(term => term.manager.is_same(person) and term.covers(at))
 }
 
+pub fn is_only_manager(person: Person, at: Moment, appointments: [Appointment]) -> Bool {
+  claim result
+    == (is_manager(person, at, appointments) and every term in appointments {
+      if is_manager(term.manager, at, appointments) { term.manager.is_same(person) }
+    })
+
+  is_manager(person, at, appointments)
+    and appointments.all(term => term.manager.is_same(person) or not term.covers(at))
+}
+
 fn Appointment.covers(self, at: Moment) -> Bool {
   if @from is some(start) and at < start { return false }
   if @until is some(end) and at >= end { return false }

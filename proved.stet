@@ -71,9 +71,18 @@ pub proof fn no_doubt_is_a_dead_end(journal: Journal, place: Size, ahead: Durati
   }
 
   prove journal.accounts_for(figure)
-  if figure.outlook.next is :ask_manager(_) {
-    prove every count in figure.stock.open {
-      lists.all_escalated(review.figures).has((figure, count))
-    }
+  if figure.outlook.next is :ask_manager(_)
+      and not figure.needs_other_counter
+      and not serving.is_empty() {
+    open = figure.stock.open
+
+    // If no manager may decide on the first count, there's a second, and it's someone else's.
+    first_will_do = serving.any(term => not term.manager.is_same(open[0].counter))
+    prove first_will_do or people.is_only_manager(open[0].counter, review.now, terms)
+    prove first_will_do or open.size >= 2
+    count = open[if first_will_do { 0 } else { 1 }]
+    prove serving.any(term => not term.manager.is_same(count.counter))
+    prove lists.all_escalated(review.figures).has((figure, count))
+    prove if lists.approvals(review) returns rows { rows.any(row => row.shows(figure, count)) }
   }
 }

@@ -107,6 +107,11 @@ pub type Stock {
   // The book hasn't been adjusted since any open count, so no difference can be adjusted twice.
   claim every count in @open { @book - count.book == @moved - count.moved }
 
+  // Nobody has two counts waiting.
+  claim every later in 0..@open.size {
+    every earlier in 0..later { not @open[earlier].counter.is_same(@open[later].counter) }
+  }
+
   claim @reviewed <= @adjustments.size
   claim @small_total == @adjustments[@reviewed..].sum(each => small_units(each, @class.tolerance))
   claim @small_total <= @class.small_limit

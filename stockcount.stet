@@ -49,6 +49,10 @@ pub spec fn Journal.accounts_for(self, figure: Figure) -> Bool {
     and figure.outlook.next.is_due_by(@now) == is_in_doubt
     and (figure.outlook.next is :ask_manager(_))
       == (standing.is_escalated or standing.waiting.size >= 2)
+    and figure.needs_other_counter
+      == (standing.is_escalated
+        and standing.waiting is [only]
+        and people.is_only_manager(only.counter, @now, managers))
     and if figure.outlook.next is :count(_, due) and not is_in_doubt {
       standing.accepted is some(last)
         and due == last.at + class.interval(figure.stock.strikes) * 24h
@@ -67,7 +71,17 @@ ItemError is Shown {
 }
 
 // One item in one store.
-pub data Figure { store: Text, item: Text, unit_value: UnitValue, stock: Stock, outlook: Outlook }
+pub data Figure {
+  store: Text,
+  item: Text,
+  unit_value: UnitValue,
+  stock: Stock,
+  outlook: Outlook,
+
+  // Its one escalated count was made by the store's only manager, who may not decide on it. So
+  // someone else has to count too.
+  needs_other_counter: Bool,
+}
 
 pub spec fn Figure.is_of(self, store: Str, item: Str) -> Bool { @store == store and @item == item }
 
@@ -187,5 +201,15 @@ fn Journal.figure(
   unit_value = @unit_values.get(item) else panic("only a known item has a history")
   replayed = stock.replay(@policy.class_of(unit_value), managers, history)
   proof laws.doubt_follows_the_records(replayed, managers, history, @now)
-  Figure { store, item, unit_value, outlook: outlook.assess(replayed, @now), stock: replayed }
+  needs_other_counter = replayed.is_escalated
+    and replayed.open is [only]
+    and people.is_only_manager(only.counter, @now, managers)
+  Figure {
+    store,
+    item,
+    unit_value,
+    outlook: outlook.assess(replayed, @now),
+    stock: replayed,
+    needs_other_counter,
+  }
 }

@@ -285,6 +285,7 @@ test "the long histories reach every basis, next step and refusal, and shorten i
     for index, record in records {
       review = journal_of(records[..index + 1], record.hour).review()
       reached.extend(lists.adjustments(review).map(row => row.basis))
+      if review.figures.any(figure => figure.needs_other_counter) { reached.add("other counter") }
       reached.extend(lists.refusals(review).map(row => row.reason))
       reached.extend(lists.confidence(review).map(row => row.next))
       reached.extend(lists.confidence(review).map(row => "{row.class} {row.interval_days}"))
@@ -295,6 +296,7 @@ test "the long histories reach every basis, next step and refusal, and shorten i
     + Escalation.all.map(reason => "manager:{reason.name}")
     + Refusal.all.map(refusal => "{refusal.message}")
     + ["small", "agreed", "approved", "cheap 40", "cheap 20", "cheap 10", "cheap 7"]
+    + ["other counter"]
   expect wanted.filter(outcome => not reached.has(outcome)) == []
 }
 

@@ -27,7 +27,7 @@ pub table Item | value: UnitValue | class: Class {
 pub const handover = 48
 pub const help_ends = 336
 
-fn is_manager(name: Name, store: Store, hour: Int) -> Bool {
+pub fn is_manager(name: Name, store: Store, hour: Int) -> Bool {
   match store {
     :bath => name == :meg or (name == :raj and handover <= hour < help_ends)
     :york => name == if hour < handover { :meg } else { :raj }

@@ -1,7 +1,7 @@
 // The slow model's scores and lists. Like model.tests, it calls none of the library's rules.
 import time { Timestamp }
 import ../lists { AdjustmentRow, ApprovalRow, ConfidenceRow, CountRow, RefusalRow }
-import ./model { Item, Shelf, Store }
+import ./model { Item, Name, Shelf, Store }
 import ../outlook { CountReason, Escalation }
 import ../policy { Money }
 import ./samples { hour, person }
@@ -101,12 +101,22 @@ pub fn approvals(shelves: [Shelf]) -> List<ApprovalRow> {
 pub fn counts(shelves: [Shelf], now: Int, hours_ahead: Int) -> List<CountRow> {
   dearest_first = [Item.watch, :kettle, :soap, :comb]
   rows = dearest_first
-    .flat_map(item => shelves.filter(shelf => shelf.item == item and escalation(shelf) is none))
+    .flat_map(
+      item => shelves.filter(shelf => shelf.item == item and not is_left_to_managers(shelf, now))
+    )
     .filter_map(shelf => count_row(shelf, now, hours_ahead))
     .sorted_by(row => row.due)
   Store.all.flat_map(store => reasons.flat_map(reason => {
     rows.filter(row => row.store == store.name and row.reason == reason)
   }))
+}
+
+// A shelf stays on the count list if the store has managers, but none may decide on any of its
+// counts.
+fn is_left_to_managers(shelf: Shelf, now: Int) -> Bool {
+  serving = Name.all.filter(name => model.is_manager(name, shelf.store, now))
+  escalation(shelf) is not none
+    and (serving.is_empty() or serving.any(name => shelf.waiting.any(seen => seen.by != name)))
 }
 
 fn count_row(shelf: Shelf, now: Int, hours_ahead: Int) -> CountRow? {
