@@ -60,6 +60,13 @@ PolicyError is Shown {
 
 // The classes may come in any order.
 pub fn Policy.new(take classes: List<ValueClass>) -> Policy fails PolicyError {
+  // The planners' classes are kept as given, and refused only if some value would have none or two.
+  claim if succeeds { result.classes == old classes }
+  claim succeeds
+    == ((old classes).any(class => class.min_value == 0) and every class in old classes {
+      (old classes).count(other => other.min_value == class.min_value) == 1
+    })
+
   if not classes.any(class => class.min_value == 0) { fail PolicyError.no_class_from_zero }
   for class in classes {
     if classes.count(other => other.min_value == class.min_value) > 1 {
