@@ -59,6 +59,7 @@ const staff: List<List<Text>> = [
   ["Annlee"],
   ["Zoé O'Neil-Day", "Zoe\u{301} O'Neil-Day"],
   ["Zoe O'Neil-Day"],
+  ["İpek Işık", "ipek ışık", "İPEK IŞIK"],
   ["山田 花子"],
   ["@di", "'@di"],
   ["7", "007", "'007"],
