@@ -40,6 +40,7 @@ fn plain(letter: Char) -> Char? {
   if letter.is_space() { return ' ' }
   if unicode.is_default_ignorable(letter) { return none }
   if letter is '‘' | '’' { return '\'' }
+  if letter is 'İ' | 'ı' { return 'i' }  // Turkish pairs these with i and I, and name_key doesn't.
   match unicode.category(letter) {
     :control => none
     :dash_punctuation => '-'
