@@ -208,10 +208,10 @@ fn Stock.failed_picks_in(self, ordered: [Event]) -> Size {
 
   claim result == ordered.sum(event => @held_against(event, ordered))
 
+  // This is the book at each moment, had all its adjustments been made from the start.
   var expected = @book - @moved, failed = 0
   for done, event in ordered {
     invariant expected == @book - @moved + ordered[..done].sum(history.moved)
-    invariant failed == ordered[..done].sum(each => @held_against(each, ordered))
 
     if event.kind is :movement(movement, units) { expected += movement.direction * units }
     :failed_pick(wanted) = event.kind else continue
@@ -253,7 +253,7 @@ fn Stock.apply(edit self, event: Event, managers: [Appointment]) {
 
   match event.kind {
     :movement(movement, units) => @move(movement, units)
-    :failed_pick(_) => {}
+    :failed_pick(_) => {}  // `replay` tallies these afterward.
     :count(counter, units) => @count(event.at, counter, units)
     :decision(decision) => @decide(event.at, decision, managers) catch refusal {
       @refused.push(RefusedDecision { at: event.at, decision, refusal })

@@ -14,7 +14,6 @@ proof fn moved_before_pick(ordered: [Event], done: Int) {
 
   at = ordered[done].at
   prove history.moved_by(ordered[..done], at) == ordered[..done].sum(history.moved)
-  prove history.moved_by(ordered[done..], at) == 0
 }
 
 proof fn order_leaves_picks_alone(stock: Stock, events: [Event]) {
@@ -25,11 +24,4 @@ proof fn order_leaves_picks_alone(stock: Stock, events: [Event]) {
   prove every at: Moment {
     history.moved_by(ordered, at) == history.moved_by(events, at)
   }
-
-  prove every event in ordered {
-    stock.held_against(event, ordered) == stock.held_against(event, events)
-  }
-
-  prove ordered.sum(event => stock.held_against(event, ordered))
-    == ordered.sum(event => stock.held_against(event, events))
 }

@@ -148,6 +148,8 @@ pub proof fn doubt_follows_the_records(
   tallies_match_the_records(stock.class, managers, records)
   if stock.last_accepted is some(last) {
     total_splits(records, last.at, history.moved)
+
+    // The adjustments add up to just what the last count found beyond the movements.
     prove stock.book - stock.moved == last.units - moved_by(records, last.at)
     prove stock.failed_picks == history.failed_picks_since(records, last.at, last.units)
   }

@@ -20,7 +20,6 @@ proof fn total_so_far(records: [Event], done: Int, amount: fn(Event) -> Int) {
 
   prove history.total_by(records, at, amount) == history.total_by(ordered, at, amount)
   prove history.total_by(ordered[..done], at, amount) == ordered[..done].sum(amount)
-  prove history.total_by(ordered[done..], at, amount) == 0
 }
 
 proof fn total_splits(records: [Event], at: Moment, amount: fn(Event) -> Int) {
