@@ -17,7 +17,21 @@ SPEC.md leaves these open. Each has the answer that the program uses today.
    that an earlier run listed. Whoever posts adjustments has to compare with what they've posted.
 7. **Is an opening figure trusted?** No. An item is due, with confidence 0, until it's first counted.
 8. **Which of two counts at the same moment is the later?** The one that's given second, so the order
-   of those rows can change what's accepted.
+   of those rows can change what's accepted: against a book of 50, Ann's 10 and then Bob's 50 is
+   trusted, and the other way round calls for a recount. Such a tie could go to a manager instead.
+9. **Is there a list of staff?** There's none, so "A. Lee" and "Ann Lee" are two people who can
+   confirm each other, as are names with look-alike letters from another alphabet. Two people with
+   one name are taken for one. With a list of staff numbers, any other name could be refused.
+10. **Is there a list of stores, and of what each stocks?** There's none. A mistyped store, such as
+    "york", is a new one, so a sale entered there looks like a loss at York and may be adjusted. An
+    item with no record in a store is on none of its lists. With a list, the first could be refused
+    and the second counted.
+11. **Should a book that went negative stay in doubt after a delivery lifts it?** It doesn't, since
+    a delivery is often booked after its first sales. It could stay due until it's counted.
+12. **Should an `opening` after an item's first record be refused?** It's added like a receipt, so
+    joining two exports that each have one inflates a book that's still trusted.
+13. **Who decides in a store with no manager?** Nobody. Its escalated counts stay on the approvals
+    list, and off the count list, until managers.csv names someone.
 
 ## What must always hold
 1. An adjustment is the counted units minus the book figure at the moment of counting.
@@ -52,11 +66,10 @@ Managers:
   are refused.
 
 Lists:
-- An item with no record in a store has no figure there, and is on none of that store's lists.
 - Confidence is rounded up after each of time, sales and failed picks. A halved interval is rounded
   down to whole days.
 - A figure that's waiting for a manager isn't on the count list, unless its one waiting count is by
-  the store's only manager. Then it's on both lists, for a `recount` that she may decide on.
+  the store's only manager. Then it's on both lists, for a `recount` that the manager may decide on.
 - The count list has all that's already due, even if a caller asks it to look a negative time ahead.
 - Each store's count list goes by reason (`recount`, `rejected`, `negative_book`, `failed_picks`,
   `never_counted`, `sales`, `interval`), then by the earliest due, then by the highest unit value.

@@ -21,10 +21,11 @@ needed and what to count next. It saves nothing: each run replays the whole hist
 | `confidence` | Each figure's book, its confidence from 0 to 100, and what it needs next |
 | `refusals` | The managers' decisions that had no effect, and why |
 
-`--at` is the moment of the review, which is now by default. The exit code is 1 for bad data, and 2
-for a wrong option or a file that can't be read.
+`--at` is the moment of the review, which is now by default. The exit code is 1 for bad data, 2 for
+a wrong option or a file that can't be read as UTF-8, and 3 if the list couldn't all be written.
 
-The folder has these seven files, as example/ does. Rows may come in any order, and times are RFC 3339.
+The folder has these seven files, as example/ does. Times are RFC 3339. Rows may come in any order,
+but an item's counts or decisions at the very same moment are taken in the order given.
 
 | File | Columns |
 |-|-|
@@ -102,8 +103,9 @@ Doubt:
 The lists:
 - Each adjustment, and each count that's waiting for a manager, has exactly one row, with the right
   cells. There are no other rows. Those two lists fail only if a value is too large to hold.
-- The count list has just the figures whose count is due by its horizon, and names who mustn't
-  recount. The confidence list has each figure's book and score.
+- The count list has just the figures whose count is due by its horizon, and those whose one
+  escalated count is by the store's only manager. It names who mustn't recount.
+- The confidence list has each figure's book and score.
 - A figure in doubt is on the count list or the approvals list. If its store has a manager, it's on
   the count list or has a row that a manager may decide on.
 
@@ -114,7 +116,8 @@ The lists:
   there and in stock.stet. rules/laws.stet proves the rules above on books, backing and doubt of
   the rulebook, and proved.stet joins the claims up. A finer rule in NOTES.md could be misread
   in both files, and only tests would show that.
-- The proofs take "the same person" from the program's own comparison of names.
+- The proofs take "the same person" from the program's own comparison of names, which can't tell
+  that two different names are one person's.
 - They're about calls that return, so they don't rule out a crash. Overflow, the ranges of the
   numbers that are read, and that no count is later than its review are checked at run time.
 
